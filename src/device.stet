@@ -1,0 +1,111 @@
+// A device: its registers, what they hold, and what a guest's accesses do to them.
+import ./behavior { Effect, State, is_read_once, reports_read }
+import ./lanes { Lanes }
+import ./layout { Layout, Piece, Register }
+import ./span { Offset, Span }
+import ./value { Value }
+
+// `states[i]` belongs to `layout.registers[i]`.
+pub type Device { pub readonly layout: Layout, pub readonly states: List<State> }
+  claim @states.size == @layout.registers.size
+
+// `word` has the bytes that moved, in the register's lanes. It's 0 for an unmapped piece.
+pub data Step { piece: Piece, word: u64, effect: Effect }
+
+// What an access became, and the value that it read or wrote.
+pub data Outcome { steps: List<Step>, value: Value }
+
+pub fn Device.new() -> Device { Device { layout: Layout.new(), states: [] } }
+
+// Adds a register above all the others. Returns false if it doesn't start after the last one ends.
+pub fn Device.append(edit self, take register: Register, take state: State) -> Bool {
+  if not @layout.append(register) { return false }
+  @states.push(state)
+  true
+}
+
+// Returns the register's own lanes that a piece of it covers.
+pub fn lanes_within(register: Register, piece: Span) -> Lanes {
+  require register.span.start <= piece.start, piece.end <= register.span.end
+
+  Lanes { start: Int(piece.start - register.span.start), end: Int(piece.end - register.span.start) }
+}
+
+pub fn Device.read(edit self, access: Span) -> Outcome {
+  claim identical(@layout, old @layout)
+  claim are_steps_of(result.steps, @layout.split(access))
+  claim every step in result.steps { is_read_report(step, old @states) }
+
+  // A register's side effect fires once if the read touches it, and otherwise it's left alone.
+  claim every i in 0..@states.size {
+    if @layout.registers[i].span.touches(access) {
+      is_read_once((old @states)[i], @states[i])
+    } else {
+      identical(@states[i], (old @states)[i])
+    }
+  }
+
+  // Each lane has the byte that was at its address before any side effect, or else all ones.
+  claim result.value.size == access.size()
+  claim every i in 0..@states.size {
+    has_bytes_of(result.value, access, @layout.registers[i], (old @states)[i].readable_word())
+  }
+
+  claim every lane: Offset {
+    if is_unmapped(@layout, access.start + lane) { result.value.byte(lane) == 0xff }
+  }
+
+  var steps = List<Step>(), value = Value.filled(access.size(), 0xff)
+  pieces = @layout.split(access)
+  for done, piece in pieces {
+    invariant every step in steps { is_read_report(step, old @states) }
+    invariant every i in 0..@states.size {
+      if is_served(@layout.registers[i], access, pieces[..done]) {
+        is_read_once((old @states)[i], @states[i])
+          and has_bytes_of(value, access, @layout.registers[i], (old @states)[i].readable_word())
+      } else {
+        identical(@states[i], (old @states)[i])
+      }
+    }
+
+    index = piece.register else {
+      steps.push(Step { piece, word: 0, effect: :unmapped_read })
+      continue
+    }
+
+    lanes = lanes_within(@layout.registers[index], piece.span)
+    word = @states[index].peek()
+    value.insert(piece.span.start - access.start, lanes, word)
+    effect = @states[index].fire_read(lanes)
+    steps.push(Step { piece, word: word & lanes.mask(), effect })
+  }
+
+  Outcome { steps, value }
+}
+
+spec fn are_steps_of(steps: [Step], pieces: [Piece]) -> Bool {
+  steps.size == pieces.size and every i in 0..steps.size { steps[i].piece == pieces[i] }
+}
+
+// The register's piece is among those that are `done`, which are the first pieces of the access.
+spec fn is_served(register: Register, access: Span, done: [Piece]) -> Bool {
+  register.span.touches(access)
+    and done.size > 0
+    and register.span.start < done[done.size - 1].span.end
+}
+
+spec fn is_unmapped(layout: Layout, address: Int) -> Bool {
+  every register in layout.registers { not register.span.has(address) }
+}
+
+// Each byte that the access shares with the register is in the value, in the lane of its address.
+spec fn has_bytes_of(value: Value, access: Span, register: Register, word: u64) -> Bool {
+  every address in max(access.start, register.span.start)..min(access.end, register.span.end) {
+    value.byte(address - access.start) == byte_of(word, address - register.span.start)
+  }
+}
+
+spec fn is_read_report(step: Step, before: [State]) -> Bool {
+  index = step.piece.register else return step.effect is :unmapped_read
+  index < before.size and reports_read(step.effect, before[index])
+}
