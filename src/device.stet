@@ -1,5 +1,5 @@
 // A device: its registers, what they hold, and what a guest's accesses do to them.
-import ./behavior { Effect, State, is_read_once, reports_read }
+import ./behavior { Effect, State, is_read_once, reports_read, written_byte }
 import ./lanes { Lanes }
 import ./layout { Layout, Piece, Register }
 import ./span { Offset, Span }
@@ -83,6 +83,48 @@ pub fn Device.read(edit self, access: Span) -> Outcome {
   Outcome { steps, value }
 }
 
+pub fn Device.write(edit self, access: Span, value: Value) -> Outcome {
+  require value.size == access.size()
+
+  claim identical(@layout, old @layout)
+  claim are_steps_of(result.steps, @layout.split(access))
+  claim every step in result.steps {
+    (step.effect is :unmapped_write) == (step.piece.register is none)
+  }
+
+  claim every i in 0..@states.size {
+    keeps_the_rest(access, @layout.registers[i], (old @states)[i], @states[i])
+  }
+
+  claim every i in 0..@states.size {
+    takes_bytes_of(value, access, @layout.registers[i], (old @states)[i], @states[i])
+  }
+
+  var steps = List<Step>()
+  pieces = @layout.split(access)
+  for done, piece in pieces {
+    invariant every i in 0..@states.size {
+      if is_served(@layout.registers[i], access, pieces[..done]) {
+        keeps_the_rest(access, @layout.registers[i], (old @states)[i], @states[i])
+          and takes_bytes_of(value, access, @layout.registers[i], (old @states)[i], @states[i])
+      } else {
+        identical(@states[i], (old @states)[i])
+      }
+    }
+
+    index = piece.register else {
+      steps.push(Step { piece, word: 0, effect: :unmapped_write })
+      continue
+    }
+
+    lanes = lanes_within(@layout.registers[index], piece.span)
+    word = value.extract(piece.span.start - access.start, lanes)
+    steps.push(Step { piece, word, effect: @states[index].write(lanes, word) })
+  }
+
+  Outcome { steps, value }
+}
+
 spec fn are_steps_of(steps: [Step], pieces: [Piece]) -> Bool {
   steps.size == pieces.size and every i in 0..steps.size { steps[i].piece == pieces[i] }
 }
@@ -108,4 +150,33 @@ spec fn has_bytes_of(value: Value, access: Span, register: Register, word: u64) 
 spec fn is_read_report(step: Step, before: [State]) -> Bool {
   index = step.piece.register else return step.effect is :unmapped_read
   index < before.size and reports_read(step.effect, before[index])
+}
+
+// The register's bytes outside the access are unchanged, and nothing was popped.
+spec fn keeps_the_rest(access: Span, register: Register, before: State, after: State) -> Bool {
+  after.behavior == before.behavior and identical(after.queue, before.queue) and every k in 0..8 {
+    address = register.span.start + k
+    (access.has(address) and register.span.has(address))
+      or byte_of(after.word, k) == byte_of(before.word, k)
+  }
+}
+
+// Each byte that the access shares with the register was written from the lane of its address.
+spec fn takes_bytes_of(
+  value: Value,
+  access: Span,
+  register: Register,
+  before: State,
+  after: State,
+) -> Bool {
+  every k in 0..8 {
+    address = register.span.start + k
+    if access.has(address) and register.span.has(address) {
+      byte_of(after.word, k) == written_byte(
+        before.behavior,
+        byte_of(before.word, k),
+        value.byte(address - access.start),
+      )
+    }
+  }
 }
