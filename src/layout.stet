@@ -1,9 +1,12 @@
 // Where the registers are, and how an access is split among them.
+import ./lanes { Lanes }
 import ./span { Offset, Span }
 
 pub const max_register_bytes = 8
 
 pub data Register { name: Text, span: Span } where span.end - span.start <= max_register_bytes
+
+pub fn Register.lanes(self) -> Lanes { Lanes { start: 0, end: Int(@span.size()) } }
 
 pub type Layout { pub readonly registers: List<Register> = [] }
   // The registers are in address order, and no two share a byte.

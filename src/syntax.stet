@@ -1,0 +1,59 @@
+// The words and numbers that register maps and commands are both written in.
+import big { Nat }
+import ./layout { Register }
+import ./span { Offset, Span }
+import ./value { Value }
+
+// Why a line was refused, in words for the user.
+pub data Mistake { message: Text }
+
+// Returns a line's words, without its comment.
+pub fn words_of(line: Str) -> List<Str> { line.cut('#').0.words().list() }
+
+// Reads a number of any size in decimal, 0x hexadecimal or 0b binary. Underscores are ignored.
+fn parse_number(word: Str) -> Nat {
+  text = word.replace("_", "").lower_ascii()
+  radix = if text.starts_with("0x") { 16 } else if text.starts_with("0b") { 2 } else { 10 }
+  digits = if radix == 10 { text[..] } else { text[2..] }
+  Nat.parse_radix(digits, radix, digits.size)
+    else fail Mistake { message: "'{word}' isn't a number such as 26, 0x1a or 0b11010" }
+}
+
+// Reads an address or a width.
+pub fn parse_offset(word: Str) -> Offset {
+  number = parse_number(word).to_integer().to_i128()
+  if number is some(wide) and Offset.of(wide) is some(offset) { return offset }
+  fail Mistake { message: "{word} is too large for the 64-bit address space" }
+}
+
+pub fn span_at(start: Offset, width: Offset) -> Span {
+  if width == 0 { fail Mistake { message: "a width is at least 1 byte" } }
+  Span.at(start, width) else fail past_the_end()
+}
+
+pub fn past_the_end() -> Mistake {
+  Mistake { message: "that runs past the end of the 64-bit address space" }
+}
+
+// Reads the data of an access that's `width` bytes wide.
+pub fn parse_value(word: Str, width: Offset) -> Value {
+  Value.of_bytes(width, parse_number(word).bytes().reversed())
+    else fail Mistake { message: "{word} doesn't fit in {byte_count(width)}" }
+}
+
+// Reads a value for the whole of a register.
+pub fn parse_word(word: Str, register: Register) -> u64 {
+  parse_value(word, register.span.size()).extract(0, register.lanes())
+}
+
+pub fn byte_count(count: Offset) -> Text {
+  if count == 1 { "1 byte" } else { "{count} bytes" }
+}
+
+expect words_of("  read\t4 2# why") == ["read", "4", "2"]
+expect parse_offset(each("26", "026", "0x1a", "0X1A", "0b1_1010")) == 26
+expect parse_offset(each("", "0x", "_", "-1", "+1", "0x-1", "1a", "0b2", "é")) fails Mistake { .. }
+expect parse_offset("0x1_0000_0000_0000_0001") fails Mistake { .. }
+expect parse_value("0x000000", 1).hex() == "0x00"
+expect parse_value("0x010203040506070809", 10).hex() == "0x00010203040506070809"
+expect parse_value("256", 1) fails Mistake { message: "256 doesn't fit in 1 byte" }
