@@ -1,0 +1,108 @@
+// The text that shows an access, or what the registers hold.
+import unicode
+import ./behavior { Effect, State }
+import ./device { Device, Outcome, Step, lanes_within }
+import ./lanes { Lanes, byte_at }
+import ./layout { Layout, Register }
+import ./span { Offset, Span }
+import ./syntax { byte_count }
+
+pub table Direction | arrow: Str {
+  read              | "->"
+  write             | "<-"
+}
+
+// Returns a heading, a row for each piece, and the value.
+pub fn access(direction: Direction, span: Span, outcome: Outcome, layout: Layout) -> Text {
+  rows = outcome.steps.map(step => piece_row(direction, span, step, layout))
+  "{direction.name} {byte_count(span.size())} at {address(span.start)}\n"
+    + unicode.format_table(rows, [])
+    + "  value {outcome.value.hex()}\n"
+}
+
+fn piece_row(direction: Direction, whole: Span, step: Step, layout: Layout) -> List<Text> {
+  span = step.piece.span
+  addresses = "  {address_range(span)}"
+  bus_lanes = numbered("lane", span.start - whole.start, span.end - whole.start)
+  index = step.piece.register else return [
+    addresses,
+    "(unmapped)",
+    "",
+    direction.arrow,
+    bus_lanes,
+    "",
+    describe(step.effect, 0),
+  ]
+
+  register = layout.registers[index]
+  lanes = lanes_within(register, span)
+  [
+    addresses,
+    register.name,
+    numbered("byte", lanes.start, lanes.end),
+    direction.arrow,
+    bus_lanes,
+    bytes_in_place(step.word, lanes, register),
+    describe(step.effect, register.lanes().end),
+  ]
+}
+
+fn describe(effect: Effect, width: Int) -> Text {
+  match effect {
+    :plain_read => ""
+    :write_only_read => "write-only, reads as zeros"
+    :cleared(lost) => "cleared" + loss(lost, width)
+    :popped(lost, entries_left) => "popped, {entries_left} left" + loss(lost, width)
+    :underflow => "FIFO is empty, reads as zeros"
+    :written(before, after) => "was {word_hex(before, width)}, now {word_hex(after, width)}"
+    :read_only_write => "read-only, write ignored"
+    :unmapped_read => "reads as all ones"
+    :unmapped_write => "write ignored"
+  }
+}
+
+fn loss(lost: u64, width: Int) -> Text {
+  if lost == 0 { "" } else { ", lost {word_hex(lost, width)} unread" }
+}
+
+// Returns a row for each of the registers that have these indexes.
+pub fn registers(device: Device, indexes: [Size]) -> Text {
+  if indexes.is_empty() { return "no registers\n" }
+  rows = indexes.map(index => register_row(device.layout.registers[index], device.states[index]))
+  unicode.format_table(rows, [])
+}
+
+fn register_row(register: Register, state: State) -> List<Text> {
+  width = register.lanes().end
+  contents = if state.behavior is :fifo {
+    "[{state.queue.map(entry => word_hex(entry, width)).join(" ")}]"
+  } else {
+    word_hex(state.word, width)
+  }
+
+  [address_range(register.span), register.name, state.behavior.name, contents]
+}
+
+fn address(at: Offset) -> Text { "0x{u64(at).hex(4)}" }
+
+fn address_range(span: Span) -> Text {
+  if span.size() == 1 { return address(span.start) }
+  "{address(span.start)}-{address(span.end - 1)}"
+}
+
+// Returns "lane 2" or "lanes 2-5".
+fn numbered(noun: Str, start: Offset, end: Offset) -> Text {
+  if end - start == 1 { "{noun} {start}" } else { "{noun}s {start}-{end - 1}" }
+}
+
+fn word_hex(word: u64, width: Int) -> Text { "0x{word.hex(2 * width)}" }
+
+// Shows the register's whole width, with dots for the bytes outside `lanes`, as in 0x..beef..
+fn bytes_in_place(word: u64, lanes: Lanes, register: Register) -> Text {
+  var text = "0x"
+  for lane in reverse 0..register.lanes().end {
+    text.add(if lanes.has(lane) { byte_at(word, lane).hex(2) } else { ".." })
+  }
+
+  text
+}
