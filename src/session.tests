@@ -1,0 +1,66 @@
+import ./register_map
+
+fn sample() -> Session {
+  Session.new(register_map.parse(["CTRL 0 4 rw 0x11223344", "RX 4 2 fifo 0x4142 0x4344"]))
+}
+
+fn Session.last_line(edit self, line: Str) -> Text {
+  output = @run(line)
+  "{(output.lines().last() else "").trim()}"
+}
+
+fn refusal(line: Str) -> Text {
+  var session = sample()
+  _ = session.run(line) catch e { return e.message }
+  "accepted"
+}
+
+test "an access is placed by an address, a name, or a name and an offset" {
+  var session = sample()
+  expect session.last_line("read CTRL") == "value 0x11223344"
+  expect session.last_line("read CTRL 1") == "value 0x44"
+  expect session.last_line("r CTRL+1 2  # the middle") == "value 0x2233"
+  expect session.last_line("write CTRL 4") == "value 0x00000004"
+  expect session.last_line("w 0x3 1 0xaa") == "value 0xaa"
+  expect session.last_line("read 0 7") == "value 0xff4142aa000004"
+  expect session.run(each("", " \t", "# read RX")) == ""
+}
+
+test "an access can span the whole address space" {
+  var session = sample()
+  expect session.last_line("write 0 0x1_0000_0000_0000_0000 0x55")
+    == "value 0x[00*18446744073709551615]55"
+  expect session.last_line("read 0 0x1_0000_0000_0000_0000 = 0x55")
+    == "MISMATCH: expected 0x[00*18446744073709551615]55"
+  expect session.last_line("read 0 0x1_0000_0000_0000_0000")
+    == "value 0x[ff*18446744073709551610]434400000055"
+}
+
+test "a read is compared with the value that was recorded" {
+  var session = sample()
+  expect session.last_line("read RX = 0x4142") == "value 0x4142"
+  expect session.last_line("read RX 3 = 0xff4344") == "value 0xff4344"
+  expect session.mismatches == 0
+  expect session.last_line("read RX = 1") == "MISMATCH: expected 0x0001"
+  expect session.mismatches == 1
+}
+
+test "a bad access says what's wrong" {
+  expect refusal("peek 0 4") == "'peek' isn't a command"
+  expect refusal(each("read", "read 0 4 5", "read 0 4 =", "read = 1", "read RX = 1 2"))
+    == "expected read WHERE [WIDTH] [= VALUE]"
+  expect refusal(each("write", "write CTRL", "w 0 1 2 3")) == "expected write WHERE [WIDTH] VALUE"
+  expect refusal("read 4") == "an access at 4 needs a width in bytes"
+  expect refusal("write CTRL+1 5") == "an access at CTRL+1 needs a width in bytes"
+  expect refusal("read ctrl") == "no register is named 'ctrl'"
+  expect refusal("read 0 0") == "a width is at least 1 byte"
+  expect refusal("write RX 0x10000") == "0x10000 doesn't fit in 2 bytes"
+  expect refusal(each("read 0xffffffffffffffff 2", "read RX+0xffffffffffffffff 1"))
+    == "that runs past the end of the 64-bit address space"
+}
+
+test "a refused read pops nothing" {
+  var session = sample()
+  expect session.run("read RX = 0x10000") fails _
+  expect session.last_line("read RX") == "value 0x4142"
+}
