@@ -1,0 +1,63 @@
+// These tests run the real main on a simulated machine.
+import server/scenarios { CommandResult, run_command }
+
+const uart_map: [u8] = embed "../examples/uart.map"
+const driver_trace: [u8] = embed "../examples/driver.trace"
+
+const read_of_rx = """
+  read 2 bytes at 0x0008
+    0x0008-0x0009  RX  bytes 0-1  ->  lanes 0-1  0x4142  popped, 2 left
+    value 0x4142
+
+  """
+
+fn with_tool(scene: fn()) {
+  files = [("uart.map", uart_map), ("driver.trace", driver_trace)]
+  scenarios.run(main, autostart: false, files: files, scene)
+}
+
+test "the example trace replays with the values that it recorded" with scenarios {
+  with_tool(() => {
+    result = run_command("uart.map driver.trace")
+    expect result.exit_code == 0 and result.stderr == ""
+    expect result.stdout.count("  value ") == 8
+  })
+}
+
+test "standard input is replayed if no trace is named" with scenarios {
+  with_tool(() => {
+    expect run_command("uart.map", input: "\r\nread RX\r\n") == CommandResult { stdout: read_of_rx }
+    expect run_command("uart.map", input: "") == CommandResult {}
+  })
+}
+
+test "a replay goes on after a mismatch, and exits with 1" with scenarios {
+  with_tool(() => {
+    result = run_command("uart.map", input: "read RX = 1\nread RX = 0x4344")
+    expect result.exit_code == 1
+    expect result.stdout.starts_with(read_of_rx + "  MISMATCH: expected 0x0001\n")
+    expect result.stdout.ends_with("  value 0x4344\n")
+    expect result.stderr == "mmio: 1 read didn't give the expected value\n"
+  })
+}
+
+test "a replay stops at a bad line, and exits with 2" with scenarios {
+  with_tool(() => {
+    scenarios.write_file("bad.trace", "read RX\nread XR\nread RX\n")
+    expect run_command("uart.map bad.trace") == CommandResult {
+      exit_code: 2,
+      stdout: read_of_rx,
+      stderr: "mmio: bad.trace:2: no register is named 'XR'\n",
+    }
+  })
+}
+
+test "a bad or missing file is reported" with scenarios {
+  with_tool(() => {
+    scenarios.write_file("bad.map", "A 0 4 rw\nB 2 4 rw\n")
+    expect run_command("bad.map")
+      == CommandResult { exit_code: 2, stderr: "mmio: bad.map:2: B overlaps A on line 1\n" }
+    expect run_command(each("gone", "uart.map gone"))
+      == CommandResult { exit_code: 2, stderr: "mmio: gone: no such file or folder\n" }
+  })
+}
