@@ -2,15 +2,14 @@
 import ./lanes { Lanes }
 
 // A case's name is its word in a register map.
-pub table Behavior | description: Str {
-  rw               | "read-write"
-  ro               | "read-only"
-  wo               | "write-only"
-  rc               | "read-to-clear"
-  w1c              | "write-one-to-clear"
-  w1s              | "write-one-to-set"
-  fifo             | "a read pops an entry"
-}
+pub type Behavior =
+  | rw    // read-write
+  | ro    // read-only
+  | wo    // write-only
+  | rc    // read-to-clear
+  | w1c   // write-one-to-clear
+  | w1s   // write-one-to-set
+  | fifo  // a read pops an entry
 
 // What happened to one piece of an access. `lost` has the set bits that a read destroyed in lanes
 // that it didn't cover, which the driver can now never see.

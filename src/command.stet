@@ -1,16 +1,34 @@
 // Reads the commands that are typed at the prompt or recorded in a trace.
-import ./layout { Layout, Register }
+import unicode
+import ./behavior { Behavior }
+import ./device { Device }
+import ./layout { Register }
 import ./register_map { starts_like_name }
 import ./span { Offset, Span }
-import ./syntax { Mistake, parse_offset, parse_value, past_the_end, span_at, words_of }
+import ./syntax { Mistake, parse_offset, parse_value, parse_word, past_the_end, span_at, words_of }
 import ./value { Value }
 
-pub type Command = read(Span, expected: Value?) | write(Span, Value)
+// A register is given by its index.
+pub type Command =
+  | read(Span, expected: Value?)
+  | write(Span, Value)
+  | set(register: Size, word: u64)
+  | push(register: Size, entries: List<u64>)
+  | show(registers: List<Size>)
+  | reset
+  | help
+  | quit
 
 // A case's name is the word that begins its command.
-pub table Verb | operands: Str {
-  read         | "WHERE [WIDTH] [= VALUE]"
-  write        | "WHERE [WIDTH] VALUE"
+pub table Verb | operands: Str             | purpose: Str {
+  read         | "WHERE [WIDTH] [= VALUE]" | "read as the driver, and compare with VALUE (or r)"
+  write        | "WHERE [WIDTH] VALUE"     | "write as the driver (or w)"
+  set          | "NAME VALUE"              | "change a register as the device itself would"
+  push         | "NAME VALUE..."           | "add entries to a FIFO as the device itself would"
+  show         | "[NAME...]"               | "list registers, with no side effects"
+  reset        | ""                        | "put every register back as the map has it"
+  help         | ""                        | "print this"
+  quit         | ""                        | "leave (or Ctrl-D)"
 }
 
 pub fn Verb.parse(word: Str) -> Verb? {
@@ -21,22 +39,31 @@ pub fn Verb.parse(word: Str) -> Verb? {
   }
 }
 
-pub fn Verb.usage(self) -> Text { "{@name} {@operands}" }
+fn Verb.usage(self) -> Text {
+  if @operands == "" { @name } else { "{@name} {@operands}" }
+}
+
+pub fn help() -> Text {
+  unicode.format_table(Verb.all.map(verb => [verb.usage(), "{verb.purpose}"]), [])
+    + "WHERE is an address, NAME or NAME+OFFSET. WIDTH is in bytes, and a bare NAME needs none.\n"
+    + "Numbers look like 26, 0x1a or 0b11010. Lane 0 is the lowest address and the lowest byte.\n"
+}
 
 // Knows a device's registers by name.
-pub type Parser { registers: List<Register>, indexes: Map<Text, Size> }
+pub type Parser { registers: List<Register>, behaviors: List<Behavior>, indexes: Map<Text, Size> }
 
-pub fn Parser.new(layout: Layout) -> Parser {
+pub fn Parser.new(device: Device) -> Parser {
   var indexes = Map<Text, Size>()
-  for index, register in layout.registers { indexes[register.name] = index }
-  Parser { registers: layout.registers, indexes }
+  for index, register in device.layout.registers { indexes[register.name] = index }
+  behaviors = device.states.map(state => state.behavior)
+  Parser { registers: device.layout.registers, behaviors, indexes }
 }
 
 // Returns none for a line that's blank or only a comment.
 pub fn Parser.parse(self, line: Str) -> Command? {
   words = words_of(line)
   first = try words.first()
-  verb = Verb.parse(first) else fail Mistake { message: "'{first}' isn't a command" }
+  verb = Verb.parse(first) else fail Mistake { message: "'{first}' isn't a command: try help" }
   command = @parse_operands(verb, words[1..])
     else fail Mistake { message: "expected {verb.usage()}" }
   command
@@ -56,6 +83,24 @@ fn Parser.parse_operands(self, verb: Verb, operands: [Str]) -> Command? {
       span = try @parse_span(operands[..operands.size - 1])
       :write(span, parse_value(value, span.size()))
     }
+    :set => {
+      [name, value] = operands else return none
+      index = @index_of(name)
+      if @behaviors[index] is :fifo { fail Mistake { message: "{name} is a FIFO: use push" } }
+      :set(index, parse_word(value, @registers[index]))
+    }
+    :push => {
+      [name, _, ..] = operands else return none
+      index = @index_of(name)
+      if @behaviors[index] is not :fifo { fail Mistake { message: "{name} isn't a FIFO: use set" } }
+      :push(index, operands[1..].map(value => parse_word(value, @registers[index])))
+    }
+    :show if operands.is_empty() => :show(List.filled_by(@registers.size, index => index))
+    :show => :show(operands.map(name => @index_of(name)))
+    :reset | :help | :quit if not operands.is_empty() => none
+    :reset => :reset
+    :help => :help
+    :quit => :quit
   }
 }
 

@@ -125,6 +125,20 @@ pub fn Device.write(edit self, access: Span, value: Value) -> Outcome {
   Outcome { steps, value }
 }
 
+// Changes a register from the device's side, so its behavior doesn't apply.
+pub fn Device.set(edit self, index: Size, word: u64) {
+  require index < @states.size
+
+  @states[index].word = word
+}
+
+// Adds an entry to a FIFO from the device's side.
+pub fn Device.push(edit self, index: Size, entry: u64) {
+  require index < @states.size
+
+  @states[index].queue.push_back(entry)
+}
+
 spec fn are_steps_of(steps: [Step], pieces: [Piece]) -> Bool {
   steps.size == pieces.size and every i in 0..steps.size { steps[i].piece == pieces[i] }
 }

@@ -31,7 +31,7 @@ fn load(path: Path) -> Session {
 // Stops at a bad line, since the rest would run against a device in the wrong state.
 fn replay(edit session: Session, take reader: io.Reader) {
   var line_number = 0
-  while reader.read_line() is some(line) {
+  while not session.has_quit and reader.read_line() is some(line) {
     line_number += 1
     output = session.run(line.utf8_lossy()) catch Mistake { message } {
       fail BadLine { file: reader.name, line_number, message }

@@ -61,3 +61,10 @@ test "a bad or missing file is reported" with scenarios {
       == CommandResult { exit_code: 2, stderr: "mmio: gone: no such file or folder\n" }
   })
 }
+
+test "quit ends a replay" with scenarios {
+  with_tool(() => {
+    expect run_command("uart.map", input: "read RX\nquit\nread RX\n")
+      == CommandResult { stdout: read_of_rx }
+  })
+}

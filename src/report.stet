@@ -72,6 +72,12 @@ pub fn registers(device: Device, indexes: [Size]) -> Text {
   unicode.format_table(rows, [])
 }
 
+// It doesn't list the entries, or a trace that fills a FIFO would print them again at each push.
+pub fn pushed(device: Device, index: Size, count: Size) -> Text {
+  name = device.layout.registers[index].name
+  "pushed {count} to {name}, {device.states[index].queue.size} waiting\n"
+}
+
 fn register_row(register: Register, state: State) -> List<Text> {
   width = register.lanes().end
   contents = if state.behavior is :fifo {

@@ -1,5 +1,5 @@
 // Runs commands against a device, one line at a time.
-import ./command { Command, Parser }
+import ./command { Command, Parser, help }
 import ./device { Device }
 import ./report
 import ./span { Span }
@@ -7,12 +7,14 @@ import ./value { Value }
 
 pub type Session {
   pub readonly device: Device,
+  at_reset: Device,
   parser: Parser,
   pub readonly mismatches: Int = 0,  // reads whose value wasn't the one that their line expected
+  pub readonly has_quit: Bool = false,
 }
 
 pub fn Session.new(take device: Device) -> Session {
-  Session { parser: Parser.new(device.layout), device }
+  Session { parser: Parser.new(device), at_reset: device, device }
 }
 
 // Returns the lines to print.
@@ -24,11 +26,31 @@ pub fn Session.run(edit self, line: Str) -> Text {
 }
 
 fn Session.apply(edit self, command: Command) -> Text {
+  claim if command is :show(_) | :help { identical(self, old self) }
+
   match command {
     :read(span, expected) => @read(span, expected)
     :write(span, value) => {
       outcome = @device.write(span, value)
       report.access(:write, span, outcome, @device.layout)
+    }
+    :set(register, word) => {
+      @device.set(register, word)
+      report.registers(@device, [register])
+    }
+    :push(register, entries) => {
+      for entry in entries { @device.push(register, entry) }
+      report.pushed(@device, register, entries.size)
+    }
+    :show(registers) => report.registers(@device, registers)
+    :reset => {
+      @device = @at_reset
+      "every register is back as the map has it\n"
+    }
+    :help => help()
+    :quit => {
+      @has_quit = true
+      ""
     }
   }
 }

@@ -46,7 +46,7 @@ test "a read is compared with the value that was recorded" {
 }
 
 test "a bad access says what's wrong" {
-  expect refusal("peek 0 4") == "'peek' isn't a command"
+  expect refusal("peek 0 4") == "'peek' isn't a command: try help"
   expect refusal(each("read", "read 0 4 5", "read 0 4 =", "read = 1", "read RX = 1 2"))
     == "expected read WHERE [WIDTH] [= VALUE]"
   expect refusal(each("write", "write CTRL", "w 0 1 2 3")) == "expected write WHERE [WIDTH] VALUE"
@@ -63,4 +63,30 @@ test "a refused read pops nothing" {
   var session = sample()
   expect session.run("read RX = 0x10000") fails _
   expect session.last_line("read RX") == "value 0x4142"
+}
+
+test "the device's side sets a register and fills a FIFO, until a reset" {
+  var session = sample()
+  at_start = session.run("show")
+  expect at_start.lines().size == 2
+  expect session.run("set CTRL 5") == "0x0000-0x0003  CTRL  rw  0x00000005\n"
+  expect session.run("push RX 1 2") == "pushed 2 to RX, 4 waiting\n"
+  expect session.run("show RX") == "0x0004-0x0005  RX  fifo  [0x4142 0x4344 0x0001 0x0002]\n"
+  _ = session.run("reset")
+  expect session.run("show") == at_start
+}
+
+test "the other commands say what's wrong too" {
+  expect refusal("set RX 1") == "RX is a FIFO: use push"
+  expect refusal("push CTRL 1") == "CTRL isn't a FIFO: use set"
+  expect refusal("set CTRL") == "expected set NAME VALUE"
+  expect refusal("push RX") == "expected push NAME VALUE..."
+  expect refusal("push RX 1 0x10000") == "0x10000 doesn't fit in 2 bytes"
+  expect refusal("show RX TX") == "no register is named 'TX'"
+  expect refusal("reset RX") == "expected reset"
+}
+
+test "help lists the commands" {
+  var session = sample()
+  expect session.run("help").starts_with("read WHERE [WIDTH] [= VALUE]  read as the driver")
 }
