@@ -1,19 +1,25 @@
-// mmio MAP [TRACE]
+// mmio MAP [TRACE] [-i]
 must be proved
 
 import cli
 import io
+import screen_io
+import system
 import ./register_map
 import ./session { Session }
+import ./shell { complain }
 import ./syntax { Mistake }
 
 // Shows how a driver's accesses land on a device's registers.
 data Options {
-  map: cli.File,     // the register map
-  trace: cli.File?,  // commands to replay, in place of standard input
+  map: cli.File,      // the register map
+  trace: cli.File?,   // commands to replay, in place of standard input
+  interactive: Bool,  // go on to the prompt after the trace
 }
 
-Options is cli.Cli { map as "MAP", trace as "TRACE" }
+Options is cli.Cli {
+  map as "MAP", trace as "TRACE", interactive as "-i --interactive"
+}
 
 // A line of a map or a trace that was refused.
 type BadLine { file: Text, line_number: Int, message: Text }
@@ -41,14 +47,17 @@ fn replay(edit session: Session, take reader: io.Reader) {
   }
 }
 
-fn complain(message: Str) {
-  _ = Stdout.flush()  // The message should follow the output that led to it.
-  io.print_error("mmio: {message}")
-}
-
 fn run(options: Options) -> u8 {
   var session = load(options.map.path())
-  replay(edit session, io.reader_or_stdin(options.trace?.path()))
+  if options.trace is some(trace) { replay(edit session, io.reader(trace.path())) }
+  if (options.trace is none or options.interactive) and not session.has_quit {
+    if Terminal.is_terminal(:input) {
+      shell.interact(edit session)
+    } else {
+      replay(edit session, io.stdin())
+    }
+  }
+
   if session.mismatches == 0 { return 0 }
   complain("{session.mismatches.with_noun("read", "reads")} didn't give the expected value")
   1
@@ -60,6 +69,8 @@ fn main() -> u8 {
     complain(match e {
       BadLine(bad) => "{bad.file}:{bad.line_number}: {bad.message}"
       io.Error(error) => "{error.unquoted()}"
+      screen_io.Interrupted(_) => "interrupted"
+      system.FsError(error) => "can't use the terminal: {error}"
     })
 
     2

@@ -1,5 +1,6 @@
 // These tests run the real main on a simulated machine.
-import server/scenarios { CommandResult, run_command }
+import extra/tui
+import server/scenarios { CommandResult, HostProcess, becomes_true, run_command, start_command }
 
 const uart_map: [u8] = embed "../examples/uart.map"
 const driver_trace: [u8] = embed "../examples/driver.trace"
@@ -66,5 +67,56 @@ test "quit ends a replay" with scenarios {
   with_tool(() => {
     expect run_command("uart.map", input: "read RX\nquit\nread RX\n")
       == CommandResult { stdout: read_of_rx }
+  })
+}
+
+fn screen(tool: HostProcess) -> Text {
+  var pane = tui.Pane.new(80, 24, 0)
+  _ = pane.push(tool.terminal_output().bytes)
+  pane.frame(0).text()
+}
+
+// Types the keys, and waits for the screen to show the text.
+fn press(tool: HostProcess, keys: Str, expected: Str) {
+  tool.type_text(keys)
+  expect becomes_true(1s, () => screen(tool).contains(expected))
+}
+
+fn start_prompt(arguments: Str) -> HostProcess {
+  tool = start_command(arguments, has_terminal: true)
+  press(tool, "", "mmio>")
+  tool
+}
+
+test "the prompt outlasts a mistake, and recalls earlier accesses" with scenarios {
+  with_tool(() => {
+    tool = start_prompt("uart.map")
+    press(tool, "read RX\r", "value 0x4142")
+    press(tool, "read XR\r", "mmio: no register is named 'XR'")
+    press(tool, "\u{1b}[A\u{1b}[A\r", "value 0x4344")
+    press(tool, "reset", "mmio> reset")
+    press(tool, "\u{3}read RX\r", "value 0x4546")
+    tool.type_text(each("\u{4}", "quit\r"))
+    expect tool.wait_for_exit(1s) == 0
+  })
+}
+
+test "a paste runs line by line, as far as a mistake" with scenarios {
+  with_tool(() => {
+    tool = start_prompt("uart.map")
+    press(tool, "\u{1b}[200~read RX\noops\nread RX\u{1b}[201~\r", "'oops' isn't a command")
+    press(tool, "show RX\r", "[0x4344 0x4546]")
+  })
+}
+
+test "-i goes on from where the trace ended" with scenarios {
+  with_tool(() => press(start_prompt("uart.map driver.trace -i"), "show RX\r", "RX  fifo  []"))
+}
+
+test "a dumb terminal gets a plain prompt" with scenarios {
+  with_tool(() => {
+    tool = start_prompt("TERM=dumb uart.map")
+    press(tool, "oops\r", "'oops' isn't a command")
+    press(tool, "read RX\r", "value 0x4142")
   })
 }

@@ -1,0 +1,50 @@
+// The prompt.
+import io
+import screen_io
+import terminal
+import extra/prompt
+import ./session { Session }
+
+const label = "mmio> "
+
+// Runs typed commands until the user leaves. A mistake is reported, and the prompt comes back.
+pub fn interact(edit session: Session) {
+  Console.print("Type help for the commands.")
+  var input = prompt.Input.new(label, [])
+  while not session.has_quit {
+    match read_entry(edit input) {
+      :text(entry) => run_entry(edit session, entry)
+      :interrupted => {}
+      :eof => break
+    }
+  }
+}
+
+fn read_entry(edit input: prompt.Input) -> prompt.LineResult {
+  terminal.prompt(screen => with screen_io.ScreenIo = screen {
+    input.read()
+  }) catch terminal.NoTerminal(_) {
+    read_plain_line()
+  }
+}
+
+// For a terminal that can't edit a line, as when TERM is "dumb".
+fn read_plain_line() -> prompt.LineResult {
+  Stdout.write(label)
+  line = io.read_stdin_line(Size.largest()) else return :eof
+  :text(line.utf8_lossy())
+}
+
+// A paste can have many lines. Like a trace, it stops at a bad one.
+fn run_entry(edit session: Session, entry: Str) {
+  for line in entry.lines() {
+    if session.has_quit { return }
+    output = session.run(line) catch e { return complain(e.message) }
+    Stdout.write(output)
+  }
+}
+
+pub fn complain(message: Str) {
+  _ = Stdout.flush()  // The message should follow the output that led to it.
+  io.print_error("mmio: {message}")
+}
