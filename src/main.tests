@@ -120,3 +120,11 @@ test "a dumb terminal gets a plain prompt" with scenarios {
     press(tool, "read RX\r", "value 0x4142")
   })
 }
+
+test "Tab completes a register's name, or lists the choices" with scenarios {
+  with_tool(() => {
+    tool = start_prompt("uart.map")
+    press(tool, "read ev\t\r", "value 0x8001")
+    press(tool, "show E\t", "ENABLE")
+  })
+}

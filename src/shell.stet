@@ -3,16 +3,18 @@ import io
 import screen_io
 import terminal
 import extra/prompt
+import ./completion { complete }
+import ./device { Device }
 import ./session { Session }
 
 const label = "mmio> "
 
 // Runs typed commands until the user leaves. A mistake is reported, and the prompt comes back.
 pub fn interact(edit session: Session) {
-  Console.print("Type help for the commands.")
+  Console.print("Type help for the commands. Tab completes a register's name.")
   var input = prompt.Input.new(label, [])
   while not session.has_quit {
-    match read_entry(edit input) {
+    match read_entry(edit input, session.device) {
       :text(entry) => run_entry(edit session, entry)
       :interrupted => {}
       :eof => break
@@ -20,9 +22,9 @@ pub fn interact(edit session: Session) {
   }
 }
 
-fn read_entry(edit input: prompt.Input) -> prompt.LineResult {
+fn read_entry(edit input: prompt.Input, device: Device) -> prompt.LineResult {
   terminal.prompt(screen => with screen_io.ScreenIo = screen {
-    input.read()
+    input.read(complete: typed => complete(device, typed))
   }) catch terminal.NoTerminal(_) {
     read_plain_line()
   }
