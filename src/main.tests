@@ -14,7 +14,7 @@ const read_of_rx = """
 
 fn with_tool(scene: fn()) {
   files = [("uart.map", uart_map), ("driver.trace", driver_trace)]
-  scenarios.run(main, autostart: false, files: files, scene)
+  scenarios.run(main, autostart: false, settings: ["HOME=/home/ann"], files: files, scene)
 }
 
 test "the example trace replays with the values that it recorded" with scenarios {
@@ -126,5 +126,28 @@ test "Tab completes a register's name, or lists the choices" with scenarios {
     tool = start_prompt("uart.map")
     press(tool, "read ev\t\r", "value 0x8001")
     press(tool, "show E\t", "ENABLE")
+  })
+}
+
+test "prompts that are open at once all add to the next run's history" with scenarios {
+  with_tool(() => {
+    first = start_prompt("uart.map")
+    second = start_prompt("uart.map")
+    press(first, "read CTRL\r", "value 0x11223344")
+    press(second, "read IRQ\r", "value 0x0f0f")
+    press(first, "read RX\r", "value 0x4142")
+    expect scenarios.read_file("/home/ann/.local/state/mmio/history")
+      == "read CTRL\nread IRQ\nread RX\n"
+    press(start_prompt("uart.map"), "\u{1b}[A\u{1b}[A\r", "value 0x0f0f")
+  })
+}
+
+test "a history that can't be kept is reported once" with scenarios {
+  with_tool(() => {
+    tool = start_prompt("XDG_STATE_HOME=/home/ann/file uart.map")
+    scenarios.write_file("/home/ann/file", "not a folder")
+    press(tool, "read RX\r", "value 0x4142")
+    press(tool, "read RX\r", "value 0x4344")
+    expect screen(tool).count("history won't be kept") == 1
   })
 }

@@ -5,6 +5,7 @@ import terminal
 import extra/prompt
 import ./completion { complete }
 import ./device { Device }
+import ./history
 import ./session { Session }
 
 const label = "mmio> "
@@ -12,14 +13,36 @@ const label = "mmio> "
 // Runs typed commands until the user leaves. A mistake is reported, and the prompt comes back.
 pub fn interact(edit session: Session) {
   Console.print("Type help for the commands. Tab completes a register's name.")
-  var input = prompt.Input.new(label, [])
+
+  // The prompt works without its history file, so trouble with that is reported just once.
+  var is_saving = true
+  entries = history.load() catch e {
+    complain("history won't be kept: {e}")
+    is_saving = false
+    []
+  }
+
+  var input = prompt.Input.new(label, entries)
   while not session.has_quit {
     match read_entry(edit input, session.device) {
-      :text(entry) => run_entry(edit session, entry)
+      :text(entry) => {
+        if is_saving { is_saving = remember(entry) }
+        run_entry(edit session, entry)
+      }
       :interrupted => {}
       :eof => break
     }
   }
+}
+
+// Returns false if the entry couldn't be saved.
+fn remember(entry: Str) -> Bool {
+  history.save(entry) catch e {
+    complain("history won't be kept: {e}")
+    return false
+  }
+
+  true
 }
 
 fn read_entry(edit input: prompt.Input, device: Device) -> prompt.LineResult {

@@ -1,0 +1,26 @@
+// Keeps what was typed at the prompt from one run to the next.
+import file_details
+import io
+import settings
+import extra/prompt
+
+// The file only grows, and this many of its newest entries can be recalled.
+const recalled_entries = 10_000
+
+// Returns none if the user has no home folder.
+fn folder() -> Path? {
+  settings.path("XDG_STATE_HOME/mmio") else settings.path("HOME/.local/state/mmio")
+}
+
+// Returns the entries, oldest first.
+pub fn load() -> List<Text> {
+  state = folder() else return []
+  contents = io.read("{state}/history") catch io.Error { reason: :missing, .. } { [] }
+  prompt.parse_history(contents, recalled_entries)
+}
+
+pub fn save(entry: Str) {
+  state = folder() else return
+  io.make_private_folders(state)
+  file_details.append("{state}/history", prompt.encode_history_entry(entry), 0o600)
+}
