@@ -1,0 +1,35 @@
+#!/bin/sh
+# Runs the built program, $PROGRAM, on large inputs and checks its exit codes.
+set -eu
+
+expect_same() {
+  [ "$1" = "$2" ] || { echo "expected '$2', but got '$1'"; exit 1; }
+}
+
+# 50,000 read-to-clear registers, listed backward, with an unmapped byte after each.
+awk 'BEGIN { for (i = 49999; i >= 0; i--) print "R" i, i * 5, 4, "rc", 1 }' > big.map
+
+# One read of the whole address space clears each register once, and reports each gap.
+printf 'read 0 0x10000000000000000\nread R49999 5 = 0xff00000000\n' | "$PROGRAM" big.map > out
+expect_same "$(grep -c '0x00000001  *cleared$' out)" 50000
+expect_same "$(grep -c 'reads as all ones$' out)" 50001
+
+# A long trace fills a FIFO, and then drains it in order by reads that straddle it.
+echo 'RX 1 4 fifo' > fifo.map
+awk 'BEGIN {
+  for (i = 0; i < 100000; i++) print "push RX", i
+  for (i = 0; i < 100000; i++) printf "read 0 6 = 0xff%08xff\n", i
+  print "show"
+}' > long.trace
+"$PROGRAM" fifo.map long.trace > out
+expect_same "$(tail -n 1 out)" '0x0001-0x0004  RX  fifo  []'
+
+code=0
+echo 'read RX = 1' | "$PROGRAM" fifo.map > out 2>&1 || code=$?
+expect_same "$code" 1
+
+# The message comes after the output that led to it.
+code=0
+printf 'read RX\noops\n' | "$PROGRAM" fifo.map > out 2>&1 || code=$?
+expect_same "$code" 2
+expect_same "$(tail -n 1 out)" "mmio: standard input:2: 'oops' isn't a command: try help"
