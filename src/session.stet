@@ -21,6 +21,9 @@ pub fn Session.new(take device: Device) -> Session {
 pub fn Session.run(edit self, line: Str) -> Text {
   claim if fails { identical(self, old self) }
 
+  // Showing or checking a read never reads again, which would fire its side effects twice.
+  claim Device.read.calls.size <= 1
+
   command = @parser.parse(line) else return ""
   @apply(command)
 }
