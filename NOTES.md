@@ -17,3 +17,17 @@
 4. Bytes that no register maps read as all ones, writes to them are ignored, and both are reported.
 5. Every byte travels in its own lane: what I read or write at an address is that address's byte.
 6. A line that's refused changes nothing, and neither does looking at the registers.
+
+## Other rules
+- A trace, or a paste of several lines, stops at its first bad line. A mismatch doesn't stop it.
+- A mismatch typed at the prompt makes the exit code 1 too, even after `reset`. A typing mistake doesn't.
+- A value that's too wide is refused, never cut. A narrower one is extended with zeros.
+- An access that runs past the last 64-bit address is refused, and doesn't wrap around.
+- A number may have underscores. One with leading zeros is still decimal.
+- A name is a letter, and then letters, digits, `_` or `.`. Its case matters, except to Tab.
+- A map may list its registers in any order, but two can't share a name or a byte.
+- A run of unmapped bytes is one piece. In a printed value, more than 16 unmapped bytes in a row, or
+  leading zero bytes that were written, are shown as a count, as in `0x[ff*4096]12`.
+- A FIFO has no depth limit.
+- The prompt recalls the last 10,000 entries. If the history file can't be used, it says so once and
+  goes on. With no home folder, history lasts for the run. A dumb terminal has no recall or completion.
