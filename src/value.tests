@@ -35,3 +35,21 @@ test "values are compared as numbers" {
   value.insert(1, Lanes { start: 0, end: 1 }, 0)
   expect value.is_same_number(number(2, [0x5a]))
 }
+
+test "wide values differ if any one lane does" {
+  bytes = List.filled_by(20, lane => u8(lane + 1))
+  var changed = copy bytes
+  changed[each(0..20)] = 0xee
+  expect number(20, bytes).is_same_number(number(20, bytes))
+  expect not number(20, bytes).is_same_number(number(20, changed))
+}
+
+test "a lane that's stored on one side is compared with the other side's fill" {
+  ones = Value.filled(1 << 40, 0xff)
+  var value = copy ones
+  value.insert((1 << 40) - 1, Lanes { start: 0, end: 1 }, 0xff)
+  expect value.is_same_number(ones) and ones.is_same_number(value)
+
+  value.insert((1 << 40) - 1, Lanes { start: 0, end: 1 }, 0xfe)
+  expect not value.is_same_number(ones) and not ones.is_same_number(value)
+}
