@@ -41,7 +41,12 @@ pub fn State.peek(self) -> u64 {
 // Fires the side effect of a read. It acts on the whole register, whichever lanes are read.
 pub fn State.fire_read(edit self, lanes: Lanes) -> Effect {
   claim is_read_once(old self, self)
-  claim reports_read(result, old self)
+  claim reports_read(result, old self, lanes)
+
+  // No bit vanishes unnoticed: one that the read destroys was either read or is reported as lost.
+  claim if result is :cleared(lost) | :popped(lost, _) {
+    (((old self).peek() & lanes.mask()) | lost) == (old self).peek()
+  }
 
   lost = @peek() & ~lanes.mask()
   match @behavior {
@@ -57,6 +62,7 @@ pub fn State.fire_read(edit self, lanes: Lanes) -> Effect {
 
 pub fn State.write(edit self, lanes: Lanes, incoming: u64) -> Effect {
   claim @behavior == old @behavior and identical(@queue, old @queue)
+  claim reports_write(result, old self, self)
   claim every k in 0..8 {
     if not lanes.has(k) { byte_of(@word, k) == byte_of(old @word, k) }
   }
@@ -95,10 +101,33 @@ pub spec fn is_read_once(before: State, after: State) -> Bool {
     and every i in 0..after.queue.size { after.queue[i] == before.queue[i + pops] }
 }
 
-// A clear or a pop is reported when it happens, and only then.
-pub spec fn reports_read(effect: Effect, before: State) -> Bool {
-  (effect is :cleared(_)) == (before.behavior is :rc)
-    and (effect is :popped(_, _)) == (before.behavior is :fifo and before.queue.size > 0)
+// The effect says what a read of these lanes did, with the bits that were lost and the entries
+// left.
+pub spec fn reports_read(effect: Effect, before: State, lanes: Lanes) -> Bool {
+  match before.behavior {
+    :rw | :ro | :w1c | :w1s => effect is :plain_read
+    :wo => effect is :write_only_read
+    :rc => effect is :cleared(lost) and is_all_but(lost, before.word, lanes)
+    :fifo if before.queue.size == 0 => effect is :underflow
+    :fifo => effect is :popped(lost, entries_left)
+      and is_all_but(lost, before.queue[0], lanes)
+      and entries_left == before.queue.size - 1
+  }
+}
+
+// `rest` has the word's bytes on both sides of the lanes, and zeros in them.
+pub spec fn is_all_but(rest: u64, word: u64, lanes: Lanes) -> Bool {
+  every k in 0..8 {
+    byte_of(rest, k) == if lanes.start <= k < lanes.end { 0 } else { byte_of(word, k) }
+  }
+}
+
+// The effect has the register's word before and after a write, or says that it was ignored.
+pub spec fn reports_write(effect: Effect, before: State, after: State) -> Bool {
+  match before.behavior {
+    :rw | :wo | :w1c | :w1s => effect == :written(before.word, after.word)
+    :ro | :rc | :fifo => effect is :read_only_write and after.word == before.word
+  }
 }
 
 pub spec fn written_byte(behavior: Behavior, before: u8, incoming: u8) -> u8 {

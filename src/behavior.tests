@@ -26,6 +26,14 @@ test "reading one byte clears the whole register, and says what was lost" {
   expect state.peek() == 0
 }
 
+test "the bits on both sides of a read are lost" {
+  middle = Lanes { start: 1, end: 2 }
+  var events = State { behavior: :rc, word: 0x112233 }
+  var received = State { behavior: :fifo, queue: Deque.of([0x112233]) }
+  expect events.fire_read(middle) == :cleared(0x110033)
+  expect received.fire_read(middle) == :popped(0x110033, 0)
+}
+
 test "a FIFO pops its oldest entry, and reads as zero when it's empty" {
   var state = State { behavior: :fifo, queue: Deque.of([0x0141, 0x42]) }
   expect state.peek() == 0x0141 and state.fire_read(low_byte) == :popped(0x0100, 1)

@@ -1,5 +1,5 @@
 // A device: its registers, what they hold, and what a guest's accesses do to them.
-import ./behavior { Effect, State, is_read_once, reports_read, written_byte }
+import ./behavior { Effect, State, is_read_once, reports_read, reports_write, written_byte }
 import ./lanes { Lanes }
 import ./layout { Layout, Piece, Register }
 import ./span { Offset, Span }
@@ -27,6 +27,8 @@ pub fn Device.append(edit self, take register: Register, take state: State) -> B
 // Returns the register's own lanes that a piece of it covers.
 pub fn lanes_within(register: Register, piece: Span) -> Lanes {
   require register.span.start <= piece.start, piece.end <= register.span.end
+  claim register.span.start + result.start == piece.start
+  claim register.span.start + result.end == piece.end
 
   Lanes { start: Int(piece.start - register.span.start), end: Int(piece.end - register.span.start) }
 }
@@ -34,7 +36,7 @@ pub fn lanes_within(register: Register, piece: Span) -> Lanes {
 pub fn Device.read(edit self, access: Span) -> Outcome {
   claim identical(@layout, old @layout)
   claim are_steps_of(result.steps, @layout.split(access))
-  claim every step in result.steps { is_read_report(step, old @states) }
+  claim every step in result.steps { is_read_report(step, @layout, old @states) }
 
   // A register's side effect fires once if the read touches it, and otherwise it's left alone.
   claim every i in 0..@states.size {
@@ -58,7 +60,7 @@ pub fn Device.read(edit self, access: Span) -> Outcome {
   var steps = List<Step>(), value = Value.filled(access.size(), 0xff)
   pieces = @layout.split(access)
   for done, piece in pieces {
-    invariant every step in steps { is_read_report(step, old @states) }
+    invariant every step in steps { is_read_report(step, @layout, old @states) }
     invariant every i in 0..@states.size {
       if is_served(@layout.registers[i], access, pieces[..done]) {
         is_read_once((old @states)[i], @states[i])
@@ -77,7 +79,12 @@ pub fn Device.read(edit self, access: Span) -> Outcome {
     word = @states[index].peek()
     value.insert(piece.span.start - access.start, lanes, word)
     effect = @states[index].fire_read(lanes)
-    steps.push(Step { piece, word: word & lanes.mask(), effect })
+    step = Step { piece, word: lanes.merge(0, word), effect }
+    prove word == (old @states)[index].readable_word()
+    prove covered_lanes(@layout.registers[index], piece.span) == lanes
+    prove reports_read(effect, (old @states)[index], lanes)
+    prove is_read_report(step, @layout, old @states)
+    steps.push(step)
   }
 
   Outcome { steps, value }
@@ -88,8 +95,9 @@ pub fn Device.write(edit self, access: Span, value: Value) -> Outcome {
 
   claim identical(@layout, old @layout)
   claim are_steps_of(result.steps, @layout.split(access))
+  claim identical(result.value, value)
   claim every step in result.steps {
-    (step.effect is :unmapped_write) == (step.piece.register is none)
+    is_write_report(step, access, value, @layout, old @states, @states)
   }
 
   claim every i in 0..@states.size {
@@ -103,6 +111,11 @@ pub fn Device.write(edit self, access: Span, value: Value) -> Outcome {
   var steps = List<Step>()
   pieces = @layout.split(access)
   for done, piece in pieces {
+    invariant are_steps_of(steps, pieces[..done])
+    invariant every step in steps {
+      is_write_report(step, access, value, @layout, old @states, @states)
+    }
+
     invariant every i in 0..@states.size {
       if is_served(@layout.registers[i], access, pieces[..done]) {
         keeps_the_rest(access, @layout.registers[i], (old @states)[i], @states[i])
@@ -119,7 +132,15 @@ pub fn Device.write(edit self, access: Span, value: Value) -> Outcome {
 
     lanes = lanes_within(@layout.registers[index], piece.span)
     word = value.extract(piece.span.start - access.start, lanes)
-    steps.push(Step { piece, word, effect: @states[index].write(lanes, word) })
+    prove identical(@states[index], (old @states)[index])
+    prove every earlier in steps { earlier.piece.register != index }
+    step = Step { piece, word, effect: @states[index].write(lanes, word) }
+    prove every earlier in steps {
+      is_write_report(earlier, access, value, @layout, old @states, @states)
+    }
+
+    prove is_write_report(step, access, value, @layout, old @states, @states)
+    steps.push(step)
   }
 
   Outcome { steps, value }
@@ -161,9 +182,45 @@ spec fn has_bytes_of(value: Value, access: Span, register: Register, word: u64) 
   }
 }
 
-spec fn is_read_report(step: Step, before: [State]) -> Bool {
-  index = step.piece.register else return step.effect is :unmapped_read
-  index < before.size and reports_read(step.effect, before[index])
+// The lanes of the register that the piece covers, or none if the piece isn't inside it.
+spec fn covered_lanes(register: Register, piece: Span) -> Lanes? {
+  if piece.start < register.span.start or register.span.end < piece.end { return none }
+  Lanes { start: Int(piece.start - register.span.start), end: Int(piece.end - register.span.start) }
+}
+
+// The step has just the bytes that were read from its register, and says what that did to it.
+spec fn is_read_report(step: Step, layout: Layout, before: [State]) -> Bool {
+  index = step.piece.register else return step.effect is :unmapped_read and step.word == 0
+  register = layout.registers.get(index) else return false
+  lanes = covered_lanes(register, step.piece.span) else return false
+  index < before.size and reports_read(step.effect, before[index], lanes) and every k in 0..8 {
+    byte_of(step.word, k)
+      == if lanes.start <= k < lanes.end { byte_of(before[index].readable_word(), k) } else { 0 }
+  }
+}
+
+// The step has just the bytes that were sent to its register, and says what they did to it.
+spec fn is_write_report(
+  step: Step,
+  access: Span,
+  value: Value,
+  layout: Layout,
+  before: [State],
+  after: [State],
+) -> Bool {
+  index = step.piece.register else return step.effect is :unmapped_write and step.word == 0
+  register = layout.registers.get(index) else return false
+  index < min(before.size, after.size)
+    and reports_write(step.effect, before[index], after[index])
+    and every k in 0..8 {
+      address = register.span.start + k
+      byte_of(step.word, k)
+        == if access.has(address) and register.span.has(address) {
+          value.byte(address - access.start)
+        } else {
+          0
+        }
+    }
 }
 
 // The register's bytes outside the access are unchanged, and nothing was popped.

@@ -78,7 +78,6 @@ pub fn Value.is_same_number(self, other: Value) -> Bool {
   prove if @size == other.size {
     (stored.size == @size) == every lane in 0..@size { stored.has(lane) }
   } by {
-    prove every lane in stored { lane < @size }
     pigeonhole_in_range(stored.keys(), lane => lane, 0, @size)
     if every lane in 0..@size { stored.has(lane) } {
       pigeonhole(range_list(0, @size), lane => lane, stored.keys().map(lane => Int(lane)))
