@@ -51,16 +51,42 @@ pub fn help() -> Text {
 
 // Knows a device's registers by name.
 pub type Parser { registers: List<Register>, behaviors: List<Behavior>, indexes: Map<Text, Size> }
+  claim @behaviors.size == @registers.size
+  claim every name, index in @indexes { index < @registers.size and @registers[index].name == name }
 
 pub fn Parser.new(device: Device) -> Parser {
+  claim result.is_for(device)
+
   var indexes = Map<Text, Size>()
   for index, register in device.layout.registers { indexes[register.name] = index }
   behaviors = device.states.map(state => state.behavior)
   Parser { registers: device.layout.registers, behaviors, indexes }
 }
 
+// Its copies of the registers and their behaviors agree with the device.
+pub spec fn Parser.is_for(self, device: Device) -> Bool {
+  @registers == device.layout.registers
+    and every i in 0..@behaviors.size { @behaviors[i] == device.states[i].behavior }
+}
+
+// It names only the device's registers, and its data fits where it goes.
+pub spec fn Command.suits(self, device: Device) -> Bool {
+  match self {
+    :read(span, expected) => if expected is some(value) { value.size == span.size() } else { true }
+    :write(span, value) => value.size == span.size()
+    :set(register, word) => device.can_set(register, word)
+    :push(register, entries) => device.can_push(register, entries)
+    :show(registers) => every register in registers { register < device.states.size }
+    :reset | :help | :quit => true
+  }
+}
+
 // Returns none for a line that's blank or only a comment.
 pub fn Parser.parse(self, line: Str) -> Command? {
+  claim every device: Device {
+    if succeeds and result is some(command) and @is_for(device) { command.suits(device) }
+  }
+
   words = words_of(line)
   first = try words.first()
   verb = Verb.parse(first) else fail Mistake { message: "'{first}' isn't a command: try help" }
@@ -71,6 +97,10 @@ pub fn Parser.parse(self, line: Str) -> Command? {
 
 // Returns none if the operands don't have the verb's shape.
 fn Parser.parse_operands(self, verb: Verb, operands: [Str]) -> Command? {
+  claim every device: Device {
+    if succeeds and result is some(command) and @is_for(device) { command.suits(device) }
+  }
+
   match verb {
     :read => {
       at = operands.find("=") else return :read(try @parse_span(operands), none)
@@ -124,5 +154,7 @@ fn Parser.parse_address(self, word: Str) -> Offset {
 }
 
 fn Parser.index_of(self, name: Str) -> Size {
+  claim if succeeds { result < @registers.size and @registers[result].name == name }
+
   @indexes.get(name) else fail Mistake { message: "no register is named '{name}'" }
 }

@@ -8,6 +8,7 @@ import ./value { Value }
 // `states[i]` belongs to `layout.registers[i]`.
 pub type Device { pub readonly layout: Layout, pub readonly states: List<State> }
   claim @states.size == @layout.registers.size
+  claim every i in 0..@states.size { can_hold(@layout.registers[i], @states[i]) }
 
 // `word` has the bytes that moved, in the register's lanes. It's 0 for an unmapped piece.
 pub data Step { piece: Piece, word: u64, effect: Effect }
@@ -15,10 +16,23 @@ pub data Step { piece: Piece, word: u64, effect: Effect }
 // What an access became, and the value that it read or wrote.
 pub data Outcome { steps: List<Step>, value: Value }
 
-pub fn Device.new() -> Device { Device { layout: Layout.new(), states: [] } }
+pub fn Device.new() -> Device {
+  claim result.states.is_empty()
+
+  Device { layout: Layout.new(), states: [] }
+}
 
 // Adds a register above all the others. Returns false if it doesn't start after the last one ends.
 pub fn Device.append(edit self, take register: Register, take state: State) -> Bool {
+  proved require can_hold(register, state)
+  claim result == (old @layout).registers.all(other => other.span.end <= (old register).span.start)
+  claim if result {
+    @layout.registers == (old @layout).registers + [old register]
+      and identical(@states, old @states + [old state])
+  } else {
+    identical(self, old self)
+  }
+
   if not @layout.append(register) { return false }
   @states.push(state)
   true
@@ -149,6 +163,8 @@ pub fn Device.write(edit self, access: Span, value: Value) -> Outcome {
 // Changes a register from the device's side, so its behavior doesn't apply.
 pub fn Device.set(edit self, index: Size, word: u64) {
   require index < @states.size
+  proved require @can_set(index, word)
+  claim is_after_set(old self, self, index, word)
 
   @states[index].word = word
 }
@@ -156,8 +172,50 @@ pub fn Device.set(edit self, index: Size, word: u64) {
 // Adds an entry to a FIFO from the device's side.
 pub fn Device.push(edit self, index: Size, entry: u64) {
   require index < @states.size
+  proved require @can_push(index, [entry])
+  claim is_after_push(old self, self, index, [entry])
 
   @states[index].queue.push_back(entry)
+}
+
+// Nothing is wider than the register, and nothing is kept where `show` wouldn't list it.
+pub spec fn can_hold(register: Register, state: State) -> Bool {
+  register.fits(state.word)
+    and (every entry in state.queue.items() { register.fits(entry) })
+    and if state.behavior is :fifo { state.word == 0 } else { state.queue.size == 0 }
+}
+
+pub spec fn Device.can_set(self, index: Size, word: u64) -> Bool {
+  index < @states.size
+    and @states[index].behavior is not :fifo
+    and @layout.registers[index].fits(word)
+}
+
+pub spec fn Device.can_push(self, index: Size, entries: [u64]) -> Bool {
+  index < @states.size
+    and @states[index].behavior is :fifo
+    and every entry in entries { @layout.registers[index].fits(entry) }
+}
+
+// The register has the word, whatever its behavior.
+pub spec fn is_after_set(before: Device, after: Device, index: Size, word: u64) -> Bool {
+  changes_only(before, after, index) and after.states[index].word == word
+}
+
+// The FIFO has the entries behind those that it had, in order.
+pub spec fn is_after_push(before: Device, after: Device, index: Size, entries: [u64]) -> Bool {
+  changes_only(before, after, index)
+    and after.states[index].queue.items() == before.states[index].queue.items() + entries
+}
+
+// Nothing differs but what this one register holds.
+spec fn changes_only(before: Device, after: Device, index: Size) -> Bool {
+  identical(after.layout, before.layout)
+    and index < before.states.size
+    and after.states[index].behavior == before.states[index].behavior
+    and every i in 0..before.states.size {
+      i == index or identical(after.states[i], before.states[i])
+    }
 }
 
 spec fn are_steps_of(steps: [Step], pieces: [Piece]) -> Bool {

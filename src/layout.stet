@@ -8,6 +8,11 @@ pub data Register { name: Text, span: Span } where span.end - span.start <= max_
 
 pub fn Register.lanes(self) -> Lanes { Lanes { start: 0, end: Int(@span.size()) } }
 
+// The word has no bits beyond the register's width.
+pub spec fn Register.fits(self, word: u64) -> Bool {
+  every k in 0..8 { @span.start + k < @span.end or byte_of(word, k) == 0 }
+}
+
 pub type Layout { pub readonly registers: List<Register> = [] }
   // The registers are in address order, and no two share a byte.
   claim every j in 0..@registers.size {

@@ -1,12 +1,13 @@
 // Reads a register map, which has a line for each register: NAME OFFSET WIDTH BEHAVIOR [VALUE...]
 import ./behavior { Behavior, State }
-import ./device { Device }
+import ./device { Device, can_hold }
 import ./layout { Register, max_register_bytes }
 import ./syntax { Mistake, parse_offset, parse_word, span_at, words_of }
 
 pub data MapMistake { line_number: Int, message: Text }
 
 type Entry { line_number: Int, register: Register, state: State }
+  claim can_hold(@register, @state)
 
 // The registers may be listed in any order.
 pub fn parse(lines: [Text]) -> Device {
@@ -44,6 +45,8 @@ fn overlap(entry: Entry, other: Entry) -> MapMistake {
 }
 
 fn parse_register(words: [Str]) -> (Register, State) {
+  claim if succeeds { can_hold(result.0, result.1) }
+
   [name, offset, width, behavior, ..] = words
     else fail Mistake { message: "expected NAME OFFSET WIDTH BEHAVIOR [VALUE...]" }
 

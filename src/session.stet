@@ -12,6 +12,7 @@ pub type Session {
   pub readonly mismatches: Int = 0,  // reads whose value wasn't the one that their line expected
   pub readonly has_quit: Bool = false,
 }
+  claim @parser.is_for(@device) and @parser.is_for(@at_reset)
 
 pub fn Session.new(take device: Device) -> Session {
   Session { parser: Parser.new(device), at_reset: device, device }
@@ -29,6 +30,7 @@ pub fn Session.run(edit self, line: Str) -> Text {
 }
 
 fn Session.apply(edit self, command: Command) -> Text {
+  proved require command.suits(@device)
   claim if command is :show(_) | :help { identical(self, old self) }
 
   match command {

@@ -76,6 +76,12 @@ test "the device's side sets a register and fills a FIFO, until a reset" {
   expect session.run("show") == at_start
 }
 
+test "set stores a whole value, whatever the register's behavior" {
+  behavior = each("rw", "ro", "wo", "rc", "w1c", "w1s")
+  var session = Session.new(register_map.parse(["A 0 2 {behavior} 0x0ff0"]))
+  expect session.run("set A 0x3c3c") == "0x0000-0x0001  A  {behavior}  0x3c3c\n"
+}
+
 test "the other commands say what's wrong too" {
   expect refusal("set RX 1") == "RX is a FIFO: use push"
   expect refusal("push CTRL 1") == "CTRL isn't a FIFO: use set"

@@ -37,12 +37,16 @@ pub fn past_the_end() -> Mistake {
 
 // Reads the data of an access that's `width` bytes wide.
 pub fn parse_value(word: Str, width: Offset) -> Value {
+  claim if succeeds { result.size == width }
+
   Value.of_bytes(width, parse_number(word).bytes().reversed())
     else fail Mistake { message: "{word} doesn't fit in {byte_count(width)}" }
 }
 
 // Reads a value for the whole of a register.
 pub fn parse_word(word: Str, register: Register) -> u64 {
+  claim if succeeds { register.fits(result) }
+
   parse_value(word, register.span.size()).extract(0, register.lanes())
 }
 
