@@ -48,18 +48,9 @@ pub fn lanes_within(register: Register, piece: Span) -> Lanes {
 }
 
 pub fn Device.read(edit self, access: Span) -> Outcome {
-  claim identical(@layout, old @layout)
+  claim is_after_read(old self, self, access)
   claim are_steps_of(result.steps, @layout.split(access))
   claim every step in result.steps { is_read_report(step, @layout, old @states) }
-
-  // A register's side effect fires once if the read touches it, and otherwise it's left alone.
-  claim every i in 0..@states.size {
-    if @layout.registers[i].span.touches(access) {
-      is_read_once((old @states)[i], @states[i])
-    } else {
-      identical(@states[i], (old @states)[i])
-    }
-  }
 
   // Each lane has the byte that was at its address before any side effect, or else all ones.
   claim result.value.size == access.size()
@@ -107,19 +98,11 @@ pub fn Device.read(edit self, access: Span) -> Outcome {
 pub fn Device.write(edit self, access: Span, value: Value) -> Outcome {
   require value.size == access.size()
 
-  claim identical(@layout, old @layout)
+  claim is_after_write(old self, self, access, value)
   claim are_steps_of(result.steps, @layout.split(access))
   claim identical(result.value, value)
   claim every step in result.steps {
     is_write_report(step, access, value, @layout, old @states, @states)
-  }
-
-  claim every i in 0..@states.size {
-    keeps_the_rest(access, @layout.registers[i], (old @states)[i], @states[i])
-  }
-
-  claim every i in 0..@states.size {
-    takes_bytes_of(value, access, @layout.registers[i], (old @states)[i], @states[i])
   }
 
   var steps = List<Step>()
@@ -195,6 +178,26 @@ pub spec fn Device.can_push(self, index: Size, entries: [u64]) -> Bool {
   index < @states.size
     and @states[index].behavior is :fifo
     and every entry in entries { @layout.registers[index].fits(entry) }
+}
+
+// A register's side effect fired once if the read touched it, and otherwise it was left alone.
+pub spec fn is_after_read(before: Device, after: Device, access: Span) -> Bool {
+  identical(after.layout, before.layout) and every i in 0..after.states.size {
+    if after.layout.registers[i].span.touches(access) {
+      is_read_once(before.states[i], after.states[i])
+    } else {
+      identical(after.states[i], before.states[i])
+    }
+  }
+}
+
+// The bytes in the access were written, and nothing else changed.
+pub spec fn is_after_write(before: Device, after: Device, access: Span, value: Value) -> Bool {
+  identical(after.layout, before.layout) and every i in 0..after.states.size {
+    register = after.layout.registers[i]
+    keeps_the_rest(access, register, before.states[i], after.states[i])
+      and takes_bytes_of(value, access, register, before.states[i], after.states[i])
+  }
 }
 
 // The register has the word, whatever its behavior.

@@ -5,10 +5,15 @@ import cli
 import io
 import screen_io
 import system
+import ./device { Device }
 import ./register_map
 import ./session { Session }
 import ./shell { complain }
 import ./syntax { Mistake }
+
+// Only a command reaches the registers, so completion or a report can't fire a side effect.
+claim never uses Device.read except [Session.run]
+claim never uses Device.write except [Session.run]
 
 // Shows how a driver's accesses land on a device's registers.
 data Options {

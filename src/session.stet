@@ -1,6 +1,6 @@
 // Runs commands against a device, one line at a time.
 import ./command { Command, Parser, help }
-import ./device { Device }
+import ./device { Device, is_after_push, is_after_read, is_after_set, is_after_write }
 import ./report
 import ./span { Span }
 import ./value { Value }
@@ -13,17 +13,51 @@ pub type Session {
   pub readonly has_quit: Bool = false,
 }
   claim @parser.is_for(@device) and @parser.is_for(@at_reset)
+  claim every method { identical(@at_reset, old @at_reset) }
 
 pub fn Session.new(take device: Device) -> Session {
+  claim identical(result.device, old device) and identical(result.at_reset, old device)
+
   Session { parser: Parser.new(device), at_reset: device, device }
 }
 
 // Returns the lines to print.
 pub fn Session.run(edit self, line: Str) -> Text {
-  claim if fails { identical(self, old self) }
+  spec parser = old @parser
 
-  // Showing or checking a read never reads again, which would fire its side effects twice.
+  // A line does just what its command says, and is only refused if it can't be parsed.
+  claim if fails { identical(self, old self) }
+  claim if parser.parse(line) returns parsed {
+    succeeds and match parsed {
+      some(command) => is_after(command, old self, self)
+      none => identical(self, old self)
+    }
+  }
+
+  // A read reaches the device once, as it was typed, and its outcome is what's reported. Showing or
+  // checking a read never reads again, which would fire its side effects twice.
   claim Device.read.calls.size <= 1
+  claim if parser.parse(line) returns some(:read(_, _)) { Device.read called }
+  claim before Device.read(_, access) {
+    parser.parse(line) returns some(:read(span, _)) and access == span
+  }
+
+  claim every Device.read(device, access) returned outcome {
+    succeeds and result.starts_with(report.access(:read, access, outcome, device.layout))
+  }
+
+  // The same goes for a write.
+  claim Device.write.calls.size <= 1
+  claim if parser.parse(line) returns some(:write(_, _)) { Device.write called }
+  claim before Device.write(_, access, sent) {
+    parser.parse(line) returns some(:write(span, value))
+      and access == span
+      and identical(sent, value)
+  }
+
+  claim every Device.write(device, access, _) returned outcome {
+    succeeds and result == report.access(:write, access, outcome, device.layout)
+  }
 
   command = @parser.parse(line) else return ""
   @apply(command)
@@ -32,6 +66,7 @@ pub fn Session.run(edit self, line: Str) -> Text {
 fn Session.apply(edit self, command: Command) -> Text {
   proved require command.suits(@device)
   claim if command is :show(_) | :help { identical(self, old self) }
+  claim is_after(command, old self, self)
 
   match command {
     :read(span, expected) => @read(span, expected)
@@ -69,4 +104,16 @@ fn Session.read(edit self, span: Span, expected: Value?) -> Text {
   }
 
   text
+}
+
+// The command, and nothing else, happened to the registers.
+spec fn is_after(command: Command, before: Session, after: Session) -> Bool {
+  after.has_quit == (before.has_quit or command is :quit) and match command {
+    :read(span, _) => is_after_read(before.device, after.device, span)
+    :write(span, value) => is_after_write(before.device, after.device, span, value)
+    :set(register, word) => is_after_set(before.device, after.device, register, word)
+    :push(register, entries) => is_after_push(before.device, after.device, register, entries)
+    :reset => identical(after.device, before.at_reset)
+    :show(_) | :help | :quit => identical(after.device, before.device)
+  }
 }
