@@ -3,7 +3,7 @@ import ./behavior { Effect, State, is_read_once, reports_read, reports_write, wr
 import ./lanes { Lanes }
 import ./layout { Layout, Piece, Register }
 import ./span { Offset, Span }
-import ./value { Value }
+import ./value { Value, are_same_number }
 
 // `states[i]` belongs to `layout.registers[i]`.
 pub type Device { pub readonly layout: Layout, pub readonly states: List<State> }
@@ -49,15 +49,9 @@ pub fn lanes_within(register: Register, piece: Span) -> Lanes {
 
 pub fn Device.read(edit self, access: Span) -> Outcome {
   claim is_after_read(old self, self, access)
+  claim (old self).reads_as(access, result.value)
   claim are_steps_of(result.steps, @layout.split(access))
   claim every step in result.steps { is_read_report(step, @layout, old @states) }
-
-  // Each lane has the byte that was at its address before any side effect, or else all ones.
-  claim result.value.size == access.size()
-  claim every i in 0..@states.size {
-    has_bytes_of(result.value, access, @layout.registers[i], (old @states)[i].readable_word())
-  }
-
   claim every lane: Offset {
     if is_unmapped(@layout, access.start + lane) { result.value.byte(lane) == 0xff }
   }
@@ -178,6 +172,23 @@ pub spec fn Device.can_push(self, index: Size, entries: [u64]) -> Bool {
   index < @states.size
     and @states[index].behavior is :fifo
     and every entry in entries { @layout.registers[index].fits(entry) }
+}
+
+// Each lane has the byte that's at its address, or all ones if no register is there.
+pub spec fn Device.reads_as(self, access: Span, value: Value) -> Bool {
+  value.size == access.size()
+    and (every i in 0..@states.size {
+      has_bytes_of(value, access, @layout.registers[i], @states[i].readable_word())
+    })
+    and every lane in 0..value.size {
+      not is_unmapped(@layout, access.start + lane) or value.byte(lane) == 0xff
+    }
+}
+
+// A read has just one right answer.
+pub proof fn reads_as_one_number(device: Device, access: Span, actual: Value, other: Value) {
+  require device.reads_as(access, actual)
+  claim device.reads_as(access, other) == are_same_number(other, actual)
 }
 
 // A register's side effect fired once if the read touched it, and otherwise it was left alone.

@@ -7,9 +7,10 @@ import screen_io
 import system
 import ./device { Device }
 import ./register_map
-import ./session { Session }
+import ./session { Session, counts_mismatches }
 import ./shell { complain }
 import ./syntax { Mistake }
+import ./value { Value }
 
 // Only a command reaches the registers, so completion or a report can't fire a side effect.
 claim never uses Device.read except [Session.run]
@@ -30,6 +31,8 @@ Options is cli.Cli {
 type BadLine { file: Text, line_number: Int, message: Text }
 
 fn load(path: Path) -> Session {
+  claim if succeeds { result.mismatches == 0 }
+
   var reader = io.reader(path), lines = List<Text>()
   while reader.read_line() is some(line) { lines.push(line.utf8_lossy()) }
   device = register_map.parse(lines) catch e {
@@ -41,8 +44,12 @@ fn load(path: Path) -> Session {
 
 // Stops at a bad line, since the rest would run against a device in the wrong state.
 fn replay(edit session: Session, take reader: io.Reader) {
+  claim counts_mismatches(old session, session)
+
   var line_number = 0
   while not session.has_quit and reader.read_line() is some(line) {
+    invariant counts_mismatches(old session, session)
+
     line_number += 1
     output = session.run(line.utf8_lossy()) catch Mistake { message } {
       fail BadLine { file: reader.name, line_number, message }
@@ -53,6 +60,10 @@ fn replay(edit session: Session, take reader: io.Reader) {
 }
 
 fn run(options: Options) -> u8 {
+  claim if succeeds {
+    result == if Value.is_same_number returned false { 1 } else { 0 }
+  }
+
   var session = load(options.map.path())
   if options.trace is some(trace) { replay(edit session, io.reader(trace.path())) }
   if (options.trace is none or options.interactive) and not session.has_quit {
@@ -63,12 +74,17 @@ fn run(options: Options) -> u8 {
     }
   }
 
+  // Stating this here makes the proof much quicker.
+  prove (session.mismatches != 0) == (Value.is_same_number returned false)
   if session.mismatches == 0 { return 0 }
   complain("{session.mismatches.with_noun("read", "reads")} didn't give the expected value")
   1
 }
 
 fn main() -> u8 {
+  // A run that had a mismatch never looks like a success.
+  claim if result == 0 { Value.is_same_number never returned false }
+
   options = cli.read<Options>("mmio") catch e { return cli.report(e) }
   run(options) catch e {
     complain(match e {

@@ -42,6 +42,14 @@ test "a replay goes on after a mismatch, and exits with 1" with scenarios {
   })
 }
 
+test "a reset doesn't forget the mismatches before it" with scenarios {
+  with_tool(() => {
+    result = run_command("uart.map", input: "read RX = 1\nread RX = 1\nreset\nread RX = 0x4142")
+    expect result.exit_code == 1
+    expect result.stderr == "mmio: 2 reads didn't give the expected value\n"
+  })
+}
+
 test "a replay stops at a bad line, and exits with 2" with scenarios {
   with_tool(() => {
     scenarios.write_file("bad.trace", "read RX\nread XR\nread RX\n")
@@ -98,6 +106,16 @@ test "the prompt outlasts a mistake, and recalls earlier accesses" with scenario
     press(tool, "\u{3}read RX\r", "value 0x4546")
     tool.type_text(each("\u{4}", "quit\r"))
     expect tool.wait_for_exit(1s) == 0
+  })
+}
+
+test "a mismatch at the prompt makes the exit code 1, even after a reset" with scenarios {
+  with_tool(() => {
+    tool = start_prompt("uart.map")
+    press(tool, "read RX = 1\r", "MISMATCH: expected 0x0001")
+    press(tool, "reset\r", "every register is back")
+    tool.type_text(each("\u{4}", "quit\r"))
+    expect tool.wait_for_exit(1s) == 1
   })
 }
 

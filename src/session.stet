@@ -1,6 +1,8 @@
 // Runs commands against a device, one line at a time.
 import ./command { Command, Parser, help }
-import ./device { Device, is_after_push, is_after_read, is_after_set, is_after_write }
+import ./device {
+  Device, is_after_push, is_after_read, is_after_set, is_after_write, reads_as_one_number,
+}
 import ./report
 import ./span { Span }
 import ./value { Value }
@@ -14,9 +16,11 @@ pub type Session {
 }
   claim @parser.is_for(@device) and @parser.is_for(@at_reset)
   claim every method { identical(@at_reset, old @at_reset) }
+  claim every method { @mismatches >= old @mismatches }  // Not even `reset` forgets one.
 
 pub fn Session.new(take device: Device) -> Session {
   claim identical(result.device, old device) and identical(result.at_reset, old device)
+  claim result.mismatches == 0
 
   Session { parser: Parser.new(device), at_reset: device, device }
 }
@@ -59,6 +63,8 @@ pub fn Session.run(edit self, line: Str) -> Text {
     succeeds and result == report.access(:write, access, outcome, device.layout)
   }
 
+  claim counts_mismatches(old self, self)
+
   command = @parser.parse(line) else return ""
   @apply(command)
 }
@@ -97,6 +103,7 @@ fn Session.apply(edit self, command: Command) -> Text {
 
 fn Session.read(edit self, span: Span, expected: Value?) -> Text {
   outcome = @device.read(span)
+  proof if expected is some(value) { reads_as_one_number(old @device, span, outcome.value, value) }
   var text = report.access(:read, span, outcome, @device.layout)
   if expected is some(value) and not value.is_same_number(outcome.value) {
     @mismatches += 1
@@ -106,14 +113,29 @@ fn Session.read(edit self, span: Span, expected: Value?) -> Text {
   text
 }
 
-// The command, and nothing else, happened to the registers.
+// The command, and nothing else, happened to the session.
 spec fn is_after(command: Command, before: Session, after: Session) -> Bool {
-  after.has_quit == (before.has_quit or command is :quit) and match command {
-    :read(span, _) => is_after_read(before.device, after.device, span)
-    :write(span, value) => is_after_write(before.device, after.device, span, value)
-    :set(register, word) => is_after_set(before.device, after.device, register, word)
-    :push(register, entries) => is_after_push(before.device, after.device, register, entries)
-    :reset => identical(after.device, before.at_reset)
-    :show(_) | :help | :quit => identical(after.device, before.device)
+  after.mismatches == before.mismatches + (if is_mismatch(command, before.device) { 1 } else { 0 })
+    and after.has_quit == (before.has_quit or command is :quit)
+    and match command {
+      :read(span, _) => is_after_read(before.device, after.device, span)
+      :write(span, value) => is_after_write(before.device, after.device, span, value)
+      :set(register, word) => is_after_set(before.device, after.device, register, word)
+      :push(register, entries) => is_after_push(before.device, after.device, register, entries)
+      :reset => identical(after.device, before.at_reset)
+      :show(_) | :help | :quit => identical(after.device, before.device)
+    }
+}
+
+spec fn is_mismatch(command: Command, device: Device) -> Bool {
+  command is :read(span, some(expected)) and not device.reads_as(span, expected)
+}
+
+// The count has gone up if a comparison failed, and otherwise it's the same.
+pub spec fn counts_mismatches(before: Session, after: Session) -> Bool {
+  if Value.is_same_number returned false {
+    after.mismatches > before.mismatches
+  } else {
+    after.mismatches == before.mismatches
   }
 }

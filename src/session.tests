@@ -45,6 +45,14 @@ test "a read is compared with the value that was recorded" {
   expect session.mismatches == 1
 }
 
+test "a wide read is a mismatch even if only its highest lane is wrong" {
+  var session = sample()
+  expect session.last_line("read 0 9 = 0xfe_ffff_4142_11223344")
+    == "MISMATCH: expected 0xfeffff414211223344"
+  expect session.last_line("read 0 9 = 0xff_ffff_4344_11223344") == "value 0xffffff434411223344"
+  expect session.mismatches == 1
+}
+
 test "a bad access says what's wrong" {
   expect refusal("peek 0 4") == "'peek' isn't a command: try help"
   expect refusal(each("read", "read 0 4 5", "read 0 4 =", "read = 1", "read RX = 1 2"))

@@ -6,12 +6,14 @@ import extra/prompt
 import ./completion { complete }
 import ./device { Device }
 import ./history
-import ./session { Session }
+import ./session { Session, counts_mismatches }
 
 const label = "mmio> "
 
 // Runs typed commands until the user leaves. A mistake is reported, and the prompt comes back.
 pub fn interact(edit session: Session) {
+  claim counts_mismatches(old session, session)
+
   Console.print("Type help for the commands. Tab completes a register's name.")
 
   // The prompt works without its history file, so trouble with that is reported just once.
@@ -24,6 +26,8 @@ pub fn interact(edit session: Session) {
 
   var input = prompt.Input.new(label, entries)
   while not session.has_quit {
+    invariant counts_mismatches(old session, session)
+
     match read_entry(edit input, session.device) {
       :text(entry) => {
         if is_saving { is_saving = remember(entry) }
@@ -62,7 +66,11 @@ fn read_plain_line() -> prompt.LineResult {
 
 // A paste can have many lines. Like a trace, it stops at a bad one.
 fn run_entry(edit session: Session, entry: Str) {
+  claim counts_mismatches(old session, session)
+
   for line in entry.lines() {
+    invariant counts_mismatches(old session, session)
+
     if session.has_quit { return }
     output = session.run(line) catch e { return complain(e.message) }
     Stdout.write(output)
