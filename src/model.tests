@@ -6,111 +6,238 @@ import ./session { Session }
 type Kind = rw | ro | wo | rc | w1c | w1s | fifo
 type Gap = Int where 0 <= it <= 2
 type Width = Int where 1 <= it <= 8
-type Start = Int where 0 <= it <= 20
-type AccessWidth = Int where 1 <= it <= 16
+type AccessWidth = Int where 1 <= it <= 40
 
 // A register that begins `gap` bytes after the one before it.
 type Plan { gap: Gap, width: Width, kind: Kind, seed: u8 }
-type Access { start: Start, width: AccessWidth, is_write: Bool, seed: u8 }
+
+// A value for any width. Some of its highest bytes may be zeros.
+type Data { seed: u8, zeros: u8 }
+type Access { start: u8, width: AccessWidth, written: Data? }
+
+const address_count: i128 = 1 << 64
+
+// The middle of the map is at this address, unless that would put it outside the address space.
+table Region | middle: i128 {
+  bottom     | 0
+  at_16_bits | 0x1_0000
+  at_32_bits | 0x1_0000_0000
+  at_63_bits | 0x8000_0000_0000_0000
+  top        | 0x1_0000_0000_0000_0000
+}
 
 // Only a FIFO has more or fewer entries than one.
-type Modeled { start: Int, width: Int, kind: Kind, entries: List<List<u8>> }
+type Modeled { name: Text, start: i128, width: Int, kind: Kind, entries: List<List<u8>> }
+
+// Accesses begin at the `extent` addresses from `base` on.
+type Model { base: i128, extent: Int, registers: List<Modeled> }
 
 fn pattern(seed: Int, width: Int) -> List<u8> {
   List.filled_by(width, i => u8.wrap(seed * 91 + i * 53 + 7))
 }
 
-fn hex(bytes: [u8]) -> Text { "0x" + bytes.reversed().map(byte => byte.hex(2)).join("") }
-
-fn build(plans: [Plan]) -> List<Modeled> {
-  var registers = List<Modeled>(), end = 0
-  for plan in plans {
-    count = if plan.kind is :fifo { Int(plan.seed) % 4 } else { 1 }
-    entries = List.filled_by(count, i => pattern(Int(plan.seed) + i, plan.width))
-    registers.push(Modeled { start: end + plan.gap, width: plan.width, kind: plan.kind, entries })
-    end += plan.gap + plan.width
-  }
-
-  registers
+fn Data.bytes(self, width: Int) -> List<u8> {
+  significant = width - Int(@zeros) % (width + 1)
+  pattern(@seed, significant) + List.filled(width - significant, u8(0))
 }
 
-fn Modeled.has(self, address: Int) -> Bool { @start <= address < @start + @width }
+fn digits(bytes: [u8]) -> Text { bytes.reversed().map(byte => byte.hex(2)).join("") }
+
+fn hex(bytes: [u8]) -> Text { "0x{digits(bytes)}" }
+
+fn address_text(address: i128) -> Text {
+  var text = digits(List.filled_by(8, i => u8((address >> (8 * i)) & 0xff)))
+  while text.size > 4 and text[0] == '0' { text = "{text[1..]}" }
+  "0x{text}"
+}
+
+fn addresses_text(first: i128, count: Int) -> Text {
+  address_text(first) + if count == 1 { "" } else { "-{address_text(first + count - 1)}" }
+}
+
+fn positions_text(noun: Str, first: Int, count: Int) -> Text {
+  if count == 1 { "{noun} {first}" } else { "{noun}s {first}-{first + count - 1}" }
+}
+
+// For unmapped bytes and leading zeros, where a long run is shown as a count.
+fn filler_text(byte: Str, count: Int) -> Text {
+  if count > 16 { "[{byte}*{count}]" } else { byte.repeat(count) }
+}
+
+fn typed_value_text(bytes: [u8]) -> Text {
+  significant = (bytes.find_last_where(byte => byte != 0) else -1) + 1
+  "0x{filler_text("00", bytes.size - significant)}{digits(bytes[..significant])}"
+}
+
+// Returns the lines with single spaces, since the model doesn't line up columns.
+fn squeezed(text: Str) -> List<Text> { text.lines().map(line => line.words().list().join(" ")) }
+
+fn Model.new(region: Region, plans: [Plan]) -> Model {
+  extent = max(plans.sum(plan => plan.gap + plan.width), 1)
+  base = min(max(region.middle - extent / 2, 0), address_count - extent)
+  var registers = List<Modeled>(), end = base
+  for index, plan in plans {
+    count = if plan.kind is :fifo { Int(plan.seed) % 4 } else { 1 }
+    entries = List.filled_by(count, i => pattern(Int(plan.seed) + i, plan.width))
+    start = end + plan.gap
+    registers.push(Modeled { name: "R{index}", start, width: plan.width, kind: plan.kind, entries })
+    end = start + plan.width
+  }
+
+  Model { base, extent, registers }
+}
+
+// The registers are listed out of order.
+fn Model.map_lines(self) -> List<Text> {
+  @registers
+    .sorted_by(r => r.start % 7)
+    .map(r => "{r.name} {r.start} {r.width} {r.kind.name} {r.contents()}")
+}
 
 fn Modeled.contents(self) -> Text { @entries.map(entry => hex(entry)).join(" ") }
 
-fn model_read(edit registers: List<Modeled>, addresses: [Int]) -> List<u8> {
-  bytes = addresses.map(address => {
-    register = registers.first_where(candidate => candidate.has(address)) else return u8(0xff)
-    if register.kind is :wo or register.entries.is_empty() { return u8(0) }
-    register.entries[0][address - register.start]
-  })
-
-  for edit register in registers {
-    if not addresses.any(address => register.has(address)) { continue }
-    if register.kind is :rc { register.entries[0] = List.filled(register.width, u8(0)) }
-    if register.kind is :fifo and register.entries.size > 0 { _ = register.entries.remove(0) }
-  }
-
-  bytes
+fn Modeled.row(self) -> Text {
+  contents = if @kind is :fifo { "[{@contents()}]" } else { @contents() }
+  "{addresses_text(@start, @width)} {@name} {@kind.name} {contents}"
 }
 
-fn model_write(edit registers: List<Modeled>, address: Int, byte: u8) {
-  for edit register in registers {
-    if not register.has(address) or register.kind is :ro | :rc | :fifo { continue }
-    edit stored = register.entries[0][address - register.start]
-    if register.kind is :w1c {
+fn Model.listing(self) -> Text {
+  if @registers.is_empty() { "no registers" } else { @registers.map(r => r.row()).join("\n") }
+}
+
+// Shows bytes that begin at the register's byte `first`, with dots for its others.
+fn Modeled.in_place(self, first: Int, bytes: [u8]) -> Text {
+  "0x{"..".repeat(@width - first - bytes.size)}{digits(bytes)}{"..".repeat(first)}"
+}
+
+// Returns the bytes, and what happened.
+fn Modeled.read(edit self, first: Int, count: Int) -> (List<u8>, Text) {
+  zeros = List.filled(count, u8(0))
+  if @kind is :wo { return (zeros, "write-only, reads as zeros") }
+  if @entries.is_empty() { return (zeros, "FIFO is empty, reads as zeros") }
+
+  var unread = copy @entries[0], bytes = List<u8>()
+  for at in first..first + count { bytes.push(replace(edit unread[at], 0)) }
+  loss = if unread.all(byte => byte == 0) { "" } else { ", lost {hex(unread)} unread" }
+  if @kind is :rc {
+    @entries[0] = List.filled(@width, u8(0))
+    return (bytes, "cleared{loss}")
+  }
+
+  if @kind is not :fifo { return (bytes, "") }
+  _ = @entries.remove(0)
+  (bytes, "popped, {@entries.size} left{loss}")
+}
+
+// Returns what happened.
+fn Modeled.write(edit self, first: Int, bytes: [u8]) -> Text {
+  if @kind is :ro | :rc | :fifo { return "read-only, write ignored" }
+  before = @contents()
+  for i, byte in bytes {
+    edit stored = @entries[0][first + i]
+    if @kind is :w1c {
       stored -= stored & byte
-    } else if register.kind is :w1s {
+    } else if @kind is :w1s {
       stored |= byte
     } else {
       stored = byte
     }
   }
+
+  "was {before}, now {@contents()}"
 }
 
-// Returns a name for each address, from the rows of a report.
-fn reported_owners(report: Str) -> List<(Int, Text)> {
-  var owners = List<(Int, Text)>()
-  for row in report.lines().filter(line => line.starts_with("  0x")) {
-    words = row.words().list()
-    ends = words[0].split('-').map(end => end[2..].parse_digits(16) else panic("an address"))
-    for address in ends[0]..=ends[ends.size - 1] { owners.push((address, "{words[1]}")) }
+// Neighboring lanes of an access whose addresses have the same owner.
+type Run { lane: Int, count: Int, owner: Size? }
+
+fn Model.runs(self, start: i128, width: Int) -> List<Run> {
+  var runs = List<Run>()
+  for lane in 0..width {
+    owner = @registers.find_where(r => r.start <= start + lane < r.start + r.width)
+    if runs.is_empty() or runs[runs.size - 1].owner != owner {
+      runs.push(Run { lane, count: 0, owner })
+    }
+
+    runs[runs.size - 1].count += 1
   }
 
-  owners
+  runs
 }
 
-fn owner(registers: [Modeled], address: Int) -> Text {
-  register = registers.first_where(candidate => candidate.has(address)) else return "(unmapped)"
-  "R{register.start}"
+fn heading(verb: Str, start: i128, width: Int) -> Text {
+  "{verb} {width.with_noun("byte", "bytes")} at {address_text(start)}\n"
 }
 
-test "a session matches the model" (plans: List<Plan>, accesses: List<Access>) {
-  var registers = build(plans)
-  lines = registers.map(r => "R{r.start} {r.start} {r.width} {r.kind.name} {r.contents()}")
-  var session = Session.new(register_map.parse(lines.reversed()))
+// Returns the report.
+fn Model.read(edit self, start: i128, width: Int) -> Text {
+  var report = heading("read", start, width), value = ""
+  for run in @runs(start, width) {
+    report.add(addresses_text(start + run.lane, run.count))
+    lanes = positions_text("lane", run.lane, run.count)
+    index = run.owner else {
+      report.add(" (unmapped) -> {lanes} reads as all ones\n")
+      value = filler_text("ff", run.count) + value
+      continue
+    }
+
+    edit register = @registers[index]
+    first = Int(start + run.lane - register.start)
+    (bytes, effect) = register.read(first, run.count)
+    report.add(" {register.name} {positions_text("byte", first, run.count)} -> {lanes}")
+    report.add(" {register.in_place(first, bytes)} {effect}\n")
+    value = digits(bytes) + value
+  }
+
+  report + "value 0x{value}\n"
+}
+
+// Returns the report.
+fn Model.write(edit self, start: i128, written: [u8]) -> Text {
+  var report = heading("write", start, written.size)
+  for run in @runs(start, written.size) {
+    report.add(addresses_text(start + run.lane, run.count))
+    lanes = positions_text("lane", run.lane, run.count)
+    index = run.owner else {
+      report.add(" (unmapped) <- {lanes} write ignored\n")
+      continue
+    }
+
+    edit register = @registers[index]
+    first = Int(start + run.lane - register.start)
+    bytes = written[run.lane..run.lane + run.count]
+    effect = register.write(first, bytes)
+    report.add(" {register.name} {positions_text("byte", first, run.count)} <- {lanes}")
+    report.add(" {register.in_place(first, bytes)} {effect}\n")
+  }
+
+  report + "value {typed_value_text(written)}\n"
+}
+
+// Returns a line for the access, and what it should print, or none if it should be refused.
+fn Model.run(edit self, access: Access) -> (Text, Text?) {
+  start = @base + Int(access.start) % @extent
+  is_inside = start + access.width <= address_count
+  bytes = access.written.map(written => written.bytes(access.width))
+    else return (
+      "read {start} {access.width}",
+      if is_inside { @read(start, access.width) } else { none },
+    )
+
+  ("write {start} {access.width} {hex(bytes)}", if is_inside { @write(start, bytes) } else { none })
+}
+
+test "a session matches the model" (region: Region, plans: List<Plan>, accesses: List<Access>) {
+  var model = Model.new(region, plans)
+  var session = Session.new(register_map.parse(model.map_lines()))
   for access in accesses {
-    addresses = List.filled_by(access.width, i => access.start + i)
-    var bytes = pattern(access.seed, access.width), line = "read {access.start} {access.width}"
-    if access.is_write {
-      line = "write {access.start} {access.width} {hex(bytes)}"
-      for i, address in addresses { model_write(edit registers, address, bytes[i]) }
+    (line, report) = model.run(access)
+    if report is some(text) {
+      expect squeezed(session.run(line)) == squeezed(text)
     } else {
-      bytes = model_read(edit registers, addresses)
+      expect session.run(line) fails _
     }
 
-    report = session.run(line)
-    expect report.ends_with("  value {hex(bytes)}\n")
-    expect reported_owners(report) == addresses.map(address => (address, owner(registers, address)))
-    for register in registers {
-      contents = if register.kind is :fifo {
-        "[{register.contents()}]"
-      } else {
-        register.contents()
-      }
-
-      expect session.run("show R{register.start}").ends_with("  {contents}\n")
-    }
+    expect squeezed(session.run("show")) == squeezed(model.listing())
   }
 }
 
