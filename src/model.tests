@@ -7,13 +7,30 @@ type Kind = rw | ro | wo | rc | w1c | w1s | fifo
 type Gap = Int where 0 <= it <= 2
 type Width = Int where 1 <= it <= 8
 type AccessWidth = Int where 1 <= it <= 40
+type Skip = Int where 0 <= it <= 12
 
 // A register that begins `gap` bytes after the one before it.
 type Plan { gap: Gap, width: Width, kind: Kind, seed: u8 }
 
 // A value for any width. Some of its highest bytes may be zeros.
 type Data { seed: u8, zeros: u8 }
-type Access { start: u8, width: AccessWidth, written: Data? }
+
+// A `pick` chooses one of the registers, or of the addresses in the map.
+type Place =
+  | address(pick: u8, AccessWidth)
+  | past_name(pick: u8, offset: Skip, AccessWidth)
+  | at_name(pick: u8, AccessWidth)
+  | bare_name(pick: u8)
+
+type Expectation = right | wrong(lane: u8) | too_wide
+
+type Step =
+  | read(Place, Expectation?)
+  | write(Place, Data)
+  | write_too_wide(Place)
+  | set(pick: u8, Data)
+  | push(pick: u8, Data, more: List<Data>)
+  | reset
 
 const address_count: i128 = 1 << 64
 
@@ -30,7 +47,13 @@ table Region | middle: i128 {
 type Modeled { name: Text, start: i128, width: Int, kind: Kind, entries: List<List<u8>> }
 
 // Accesses begin at the `extent` addresses from `base` on.
-type Model { base: i128, extent: Int, registers: List<Modeled> }
+type Model {
+  base: i128,
+  extent: Int,
+  registers: List<Modeled>,
+  at_reset: List<Modeled>,
+  mismatches: Int = 0,
+}
 
 fn pattern(seed: Int, width: Int) -> List<u8> {
   List.filled_by(width, i => u8.wrap(seed * 91 + i * 53 + 7))
@@ -84,7 +107,7 @@ fn Model.new(region: Region, plans: [Plan]) -> Model {
     end = start + plan.width
   }
 
-  Model { base, extent, registers }
+  Model { base, extent, at_reset: registers, registers }
 }
 
 // The registers are listed out of order.
@@ -168,15 +191,16 @@ fn heading(verb: Str, start: i128, width: Int) -> Text {
   "{verb} {width.with_noun("byte", "bytes")} at {address_text(start)}\n"
 }
 
-// Returns the report.
-fn Model.read(edit self, start: i128, width: Int) -> Text {
-  var report = heading("read", start, width), value = ""
+// Returns the bytes and the report.
+fn Model.read(edit self, start: i128, width: Int) -> (List<u8>, Text) {
+  var report = heading("read", start, width), value = "", all_bytes = List<u8>()
   for run in @runs(start, width) {
     report.add(addresses_text(start + run.lane, run.count))
     lanes = positions_text("lane", run.lane, run.count)
     index = run.owner else {
       report.add(" (unmapped) -> {lanes} reads as all ones\n")
       value = filler_text("ff", run.count) + value
+      all_bytes.grow_by(run.count, 0xff)
       continue
     }
 
@@ -186,9 +210,10 @@ fn Model.read(edit self, start: i128, width: Int) -> Text {
     report.add(" {register.name} {positions_text("byte", first, run.count)} -> {lanes}")
     report.add(" {register.in_place(first, bytes)} {effect}\n")
     value = digits(bytes) + value
+    all_bytes.extend(bytes)
   }
 
-  report + "value 0x{value}\n"
+  (all_bytes, report + "value 0x{value}\n")
 }
 
 // Returns the report.
@@ -213,31 +238,115 @@ fn Model.write(edit self, start: i128, written: [u8]) -> Text {
   report + "value {typed_value_text(written)}\n"
 }
 
-// Returns a line for the access, and what it should print, or none if it should be refused.
-fn Model.run(edit self, access: Access) -> (Text, Text?) {
-  start = @base + Int(access.start) % @extent
-  is_inside = start + access.width <= address_count
-  bytes = access.written.map(written => written.bytes(access.width))
-    else return (
-      "read {start} {access.width}",
-      if is_inside { @read(start, access.width) } else { none },
-    )
+// A line to type, and what it should print, or none if it should be refused.
+type Turn { line: Text, output: Text? }
 
-  ("write {start} {access.width} {hex(bytes)}", if is_inside { @write(start, bytes) } else { none })
+// How a place is typed, and the bytes that it stands for.
+type Target { words: Text, start: i128, width: Int }
+
+fn Target.is_past_the_end(self) -> Bool { @start + @width > address_count }
+
+// The smallest number that doesn't fit.
+fn too_wide(width: Int) -> Text { "0x1{"00".repeat(width)}" }
+
+fn Model.index_of(self, pick: u8) -> Size? {
+  if @registers.is_empty() { none } else { Int(pick) % @registers.size }
 }
 
-test "a session matches the model" (region: Region, plans: List<Plan>, accesses: List<Access>) {
+// Returns none if the place needs a register, and the map has none.
+fn Model.target(self, place: Place) -> Target? {
+  match place {
+    :address(pick, width) => {
+      start = @base + Int(pick) % @extent
+      words = if pick % 2 == 0 { "{start} {width}" } else { "{address_text(start)} {width}" }
+      Target { words, start, width }
+    }
+    :past_name(pick, offset, width) => {
+      register = @registers[try @index_of(pick)]
+      Target { words: "{register.name}+{offset} {width}", start: register.start + offset, width }
+    }
+    :at_name(pick, width) => {
+      register = @registers[try @index_of(pick)]
+      Target { words: "{register.name} {width}", start: register.start, width }
+    }
+    :bare_name(pick) => {
+      register = @registers[try @index_of(pick)]
+      Target { words: register.name, start: register.start, width: register.width }
+    }
+  }
+}
+
+fn Model.read_turn(edit self, target: Target, expectation: Expectation?) -> Turn {
+  line = "read {target.words}"
+  if target.is_past_the_end() { return Turn { line, output: none } }
+  if expectation is some(:too_wide) {
+    return Turn { line: "{line} = {too_wide(target.width)}", output: none }
+  }
+
+  (bytes, report) = @read(target.start, target.width)
+  if expectation is none { return Turn { line, output: report } }
+  some(:wrong(lane)) = expectation
+    else return Turn { line: "{line} = {hex(bytes)}", output: report }
+
+  var wrong = copy bytes
+  wrong[Int(lane) % wrong.size] ^= u8(1) << (lane % 8)
+  @mismatches += 1
+  Turn {
+    line: "{line} = {hex(wrong)}",
+    output: "{report}MISMATCH: expected {typed_value_text(wrong)}",
+  }
+}
+
+// Returns none if the step needs a register, and the map has none.
+fn Model.turn(edit self, step: Step) -> Turn? {
+  match step {
+    :read(place, expectation) => @read_turn(try @target(place), expectation)
+    :write(place, written) => {
+      target = try @target(place)
+      bytes = written.bytes(target.width)
+      output = if target.is_past_the_end() { none } else { some(@write(target.start, bytes)) }
+      Turn { line: "write {target.words} {hex(bytes)}", output }
+    }
+    :write_too_wide(place) => {
+      target = try @target(place)
+      Turn { line: "write {target.words} {too_wide(target.width)}", output: none }
+    }
+    :set(pick, word) => {
+      edit register = @registers[try @index_of(pick)]
+      line = "set {register.name} {hex(word.bytes(register.width))}"
+      if register.kind is :fifo { return Turn { line, output: none } }
+      register.entries[0] = word.bytes(register.width)
+      Turn { line, output: register.row() }
+    }
+    :push(pick, first, more) => {
+      edit register = @registers[try @index_of(pick)]
+      entries = ([first] + more).map(entry => entry.bytes(register.width))
+      line = "push {register.name} {entries.map(entry => hex(entry)).join(" ")}"
+      if register.kind is not :fifo { return Turn { line, output: none } }
+      register.entries.extend(entries)
+      output = "pushed {entries.size} to {register.name}, {register.entries.size} waiting"
+      Turn { line, output }
+    }
+    :reset => {
+      @registers = @at_reset
+      Turn { line: "reset", output: "every register is back as the map has it" }
+    }
+  }
+}
+
+test "a session matches the model" (region: Region, plans: List<Plan>, steps: List<Step>) {
   var model = Model.new(region, plans)
   var session = Session.new(register_map.parse(model.map_lines()))
-  for access in accesses {
-    (line, report) = model.run(access)
-    if report is some(text) {
-      expect squeezed(session.run(line)) == squeezed(text)
+  for step in steps {
+    turn = model.turn(step) else continue
+    if turn.output is some(output) {
+      expect squeezed(session.run(turn.line)) == squeezed(output)
     } else {
-      expect session.run(line) fails _
+      expect session.run(turn.line) fails _
     }
 
     expect squeezed(session.run("show")) == squeezed(model.listing())
+    expect session.mismatches == model.mismatches
   }
 }
 
