@@ -38,3 +38,27 @@ test "registers can't share a name or a byte" {
   expect refusal("A 0 4 rw\nB 0 1 rw") == "2: B overlaps A on line 1"
   expect refusal("B 3 1 rw\nC 9 1 rw\nA 0 4 rw") == "1: B overlaps A on line 3"
 }
+
+type Letter = a | b | c | d | e
+type Start = Int where 0 <= it <= 30
+type Width = Int where 1 <= it <= 8
+type Line { name: Letter, start: Start, width: Width, value: u8 }
+type Lines = List<Line> where it.size <= 5
+
+test "a map is refused just when two registers share a name or a byte" (lines: Lines) {
+  text = lines.map(line => "{line.name.name} {line.start} {line.width} rw {line.value}").join("\n")
+  names = lines.map(line => line.name)
+  addresses = lines.flat_map(line => List.filled_by(line.width, i => line.start + i))
+  if Set.of(names).size < names.size or Set.of(addresses).size < addresses.size {
+    expect parse_text(text) fails MapMistake { .. }
+    return
+  }
+
+  device = parse_text(text)
+  expect device.states.size == lines.size
+  for index, line in lines.sorted_by(listed => listed.start) {
+    register = device.layout.registers[index]
+    expect register.name == line.name.name and device.states[index].word == line.value
+    expect register.span.start == line.start and register.span.size() == line.width
+  }
+}

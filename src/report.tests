@@ -51,3 +51,16 @@ test "a listing shows what a read wouldn't" {
 
     """
 }
+
+test "an address is printed in full, however high it is" {
+  var device = register_map.parse(["TOP 0xfffffffffffffffe 2 rc 0x8001"])
+  span = Span { start: 0xffff_ffff_ffff_ffff, end: 1 << 64 }
+  outcome = device.read(span)
+  expect registers(device, [0]) == "0xfffffffffffffffe-0xffffffffffffffff  TOP  rc  0x0000\n"
+  expect access(:read, span, outcome, device.layout) == """
+    read 1 byte at 0xffffffffffffffff
+      0xffffffffffffffff  TOP  byte 1  ->  lane 0  0x80..  cleared, lost 0x0001 unread
+      value 0x80
+
+    """
+}
