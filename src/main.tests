@@ -61,6 +61,29 @@ test "a replay stops at a bad line, and exits with 2" with scenarios {
   })
 }
 
+test "a bad line makes the exit code 2, even after a mismatch" with scenarios {
+  with_tool(() => {
+    result = run_command("uart.map", input: "read RX = 1\n\n# a comment\noops\n")
+    expect result.exit_code == 2
+    expect result.stderr == "mmio: standard input:4: 'oops' isn't a command: try help\n"
+  })
+}
+
+test "a command line without a map is refused" with scenarios {
+  with_tool(() => expect run_command("").exit_code == 2)
+}
+
+test "standard input follows a trace only with -i, and not after a quit" with scenarios {
+  with_tool(() => {
+    scenarios.write_file("idle.trace", "# nothing\n")
+    scenarios.write_file("quit.trace", "quit\n")
+    expect run_command("uart.map idle.trace", input: "read RX") == CommandResult {}
+    expect run_command("uart.map quit.trace -i", input: "read RX") == CommandResult {}
+    expect run_command("uart.map idle.trace -i", input: "read RX")
+      == CommandResult { stdout: read_of_rx }
+  })
+}
+
 test "a bad or missing file is reported" with scenarios {
   with_tool(() => {
     scenarios.write_file("bad.map", "A 0 4 rw\nB 2 4 rw\n")
@@ -127,6 +150,15 @@ test "a paste runs line by line, as far as a mistake" with scenarios {
   })
 }
 
+test "a paste goes on after a mismatch, as far as a quit" with scenarios {
+  with_tool(() => {
+    tool = start_prompt("uart.map")
+    tool.type_text("\u{1b}[200~read RX = 1\nread RX\nquit\nread RX\u{1b}[201~\r")
+    expect tool.wait_for_exit(1s) == 1
+    expect screen(tool).contains("value 0x4344") and not screen(tool).contains("value 0x4546")
+  })
+}
+
 test "-i goes on from where the trace ended" with scenarios {
   with_tool(() => press(start_prompt("uart.map driver.trace -i"), "show RX\r", "RX  fifo  []"))
 }
@@ -136,6 +168,8 @@ test "a dumb terminal gets a plain prompt" with scenarios {
     tool = start_prompt("TERM=dumb uart.map")
     press(tool, "oops\r", "'oops' isn't a command")
     press(tool, "read RX\r", "value 0x4142")
+    tool.close_input()  // A real terminal does this for Ctrl-D, but the simulated one doesn't.
+    expect tool.wait_for_exit(1s) == 0
   })
 }
 
@@ -167,5 +201,32 @@ test "a history that can't be kept is reported once" with scenarios {
     press(tool, "read RX\r", "value 0x4142")
     press(tool, "read RX\r", "value 0x4344")
     expect screen(tool).count("history won't be kept") == 1
+  })
+}
+
+test "a history that can't be read is reported once" with scenarios {
+  with_tool(() => {
+    scenarios.write_file("/home/ann/.local/state/mmio/history/file", "so history is a folder")
+    tool = start_prompt("uart.map")
+    press(tool, "read RX\r", "value 0x4142")
+    press(tool, "\u{1b}[A\r", "value 0x4344")
+    expect screen(tool).count("history won't be kept") == 1
+  })
+}
+
+test "history is kept under XDG_STATE_HOME if that's set" with scenarios {
+  with_tool(() => {
+    press(start_prompt("XDG_STATE_HOME=/home/ann/state uart.map"), "read RX\r", "value 0x4142")
+    expect scenarios.read_file("/home/ann/state/mmio/history") == "read RX\n"
+    expect scenarios.read_file("/home/ann/.local/state/mmio/history") is none
+  })
+}
+
+test "with no home folder, history lasts for the run" with scenarios {
+  scenarios.run(main, autostart: false, files: [("uart.map", uart_map)], () => {
+    tool = start_prompt("uart.map")
+    press(tool, "read RX\r", "value 0x4142")
+    press(tool, "\u{1b}[A\r", "value 0x4344")
+    expect not screen(tool).contains("history")
   })
 }
