@@ -48,8 +48,6 @@ fn replay(edit session: Session, take reader: io.Reader) {
 
   var line_number = 0
   while not session.has_quit and reader.read_line() is some(line) {
-    invariant counts_mismatches(old session, session)
-
     line_number += 1
     output = session.run(line.utf8_lossy()) catch Mistake { message } {
       fail BadLine { file: reader.name, line_number, message }

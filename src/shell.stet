@@ -26,8 +26,6 @@ pub fn interact(edit session: Session) {
 
   var input = prompt.Input.new(label, entries)
   while not session.has_quit {
-    invariant counts_mismatches(old session, session)
-
     match read_entry(edit input, session.device) {
       :text(entry) => {
         if is_saving { is_saving = remember(entry) }
@@ -69,8 +67,6 @@ fn run_entry(edit session: Session, entry: Str) {
   claim counts_mismatches(old session, session)
 
   for line in entry.lines() {
-    invariant counts_mismatches(old session, session)
-
     if session.has_quit { return }
     output = session.run(line) catch e { return complain(e.message) }
     Stdout.write(output)
