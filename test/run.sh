@@ -23,6 +23,7 @@ awk 'BEGIN {
 }' > long.trace
 "$PROGRAM" fifo.map long.trace > out
 expect_same "$(tail -n 1 out)" '0x0001-0x0004  RX  fifo  []'
+expect_same "$(grep -c 'popped, 99999 left$' out)" 1
 
 code=0
 echo 'read RX = 1' | "$PROGRAM" fifo.map > out 2>&1 || code=$?
