@@ -17,10 +17,15 @@
 4. Bytes that no register maps read as all ones, writes to them are ignored, and both are reported.
 5. Every byte travels in its own lane: what I read or write at an address is that address's byte.
 6. A line that's refused changes nothing, and neither does looking at the registers.
+7. A register never holds a value, or a FIFO an entry, that's wider than it is.
+8. A read that differs from its expected value in any lane is a mismatch, and that run never exits with 0.
 
 ## Other rules
 - A trace, or a paste of several lines, stops at its first bad line. A mismatch doesn't stop it.
 - A mismatch typed at the prompt makes the exit code 1 too, even after `reset`. A typing mistake doesn't.
+- A trace's bad line makes the exit code 2, even after a mismatch.
+- `quit` in a trace ends the run, even with `-i`. If standard input isn't a terminal, `-i` replays it
+  after the trace.
 - A value that's too wide is refused, never cut. A narrower one is extended with zeros.
 - An access that runs past the last 64-bit address is refused, and doesn't wrap around.
 - A number may have underscores. One with leading zeros is still decimal.
