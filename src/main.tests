@@ -32,6 +32,14 @@ test "standard input is replayed if no trace is named" with scenarios {
   })
 }
 
+test "a comment ends at a CR, so the lines after it still count" with scenarios {
+  with_tool(() => {
+    scenarios.write_file("cr.map", "# a port\rRX 8 2 fifo 0x4142 0x4344 0x4546\r")
+    expect run_command("uart.map", input: "# recorded\rread RX = 1\r").exit_code == 1
+    expect run_command("cr.map", input: "read 8 2") == CommandResult { stdout: read_of_rx }
+  })
+}
+
 test "a replay goes on after a mismatch, and exits with 1" with scenarios {
   with_tool(() => {
     result = run_command("uart.map", input: "read RX = 1\nread RX = 0x4344")
