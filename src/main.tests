@@ -40,6 +40,37 @@ test "a comment ends at a CR, so the lines after it still count" with scenarios 
   })
 }
 
+table LineEnd | bytes: Str {
+  lf          | "\n"
+  cr_lf       | "\r\n"
+  cr          | "\r"
+}
+
+// What follows a line: perhaps a comment, and then its end.
+type Tail { has_comment: Bool, end: LineEnd }
+
+fn joined(lines: [Str], tails: [Tail]) -> Text {
+  var text = ""
+  for index, line in lines {
+    tail = tails[index % tails.size]
+    text.add("{line}{if tail.has_comment { "# why" } else { " " }}{tail.end.bytes}")
+  }
+
+  text
+}
+
+test "comments and line ends never change what a run does" (tails: [Tail; 4]) with scenarios {
+  map_lines = ["", "A 0 1 rc 5", "", "RX 1 1 fifo 1 2"]
+  trace_lines = ["", "read 0 2", "read RX = 9", "", "show", "oops", "read A"]
+  with_tool(() => {
+    scenarios.write_file("plain.map", map_lines.join("\n"))
+    scenarios.write_file("other.map", joined(map_lines, tails))
+    plain = run_command("plain.map", input: trace_lines.join("\n"))
+    expect plain.stderr == "mmio: standard input:6: 'oops' isn't a command: try help\n"
+    expect run_command("other.map", input: joined(trace_lines, tails)) == plain
+  })
+}
+
 test "a replay goes on after a mismatch, and exits with 1" with scenarios {
   with_tool(() => {
     result = run_command("uart.map", input: "read RX = 1\nread RX = 0x4344")
