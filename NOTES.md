@@ -21,6 +21,7 @@
 8. A read that differs from its expected value in any lane is a mismatch, and that run never exits with 0.
 
 ## Other rules
+- A line of a map, a trace or a paste ends with LF, CR LF or CR, and so does its comment.
 - A trace, or a paste of several lines, stops at its first bad line. A mismatch doesn't stop it.
 - A mismatch typed at the prompt makes the exit code 1 too, even after `reset`. A typing mistake doesn't.
 - A trace's bad line makes the exit code 2, even after a mismatch.

@@ -9,7 +9,7 @@ import ./device { Device }
 import ./register_map
 import ./session { Session, counts_mismatches }
 import ./shell { complain }
-import ./syntax { Mistake }
+import ./syntax { Mistake, lines_of }
 import ./value { Value }
 
 // Only a command reaches the registers, so completion or a report can't fire a side effect.
@@ -34,7 +34,7 @@ fn load(path: Path) -> Session {
   claim if succeeds { result.mismatches == 0 }
 
   var reader = io.reader(path), lines = List<Text>()
-  while reader.read_line() is some(line) { lines.push(line.utf8_lossy()) }
+  while reader.read_line() is some(bytes) { lines.append(lines_of(bytes.utf8_lossy())) }
   device = register_map.parse(lines) catch e {
     fail BadLine { file: reader.name, line_number: e.line_number, message: e.message }
   }
@@ -47,13 +47,16 @@ fn replay(edit session: Session, take reader: io.Reader) {
   claim counts_mismatches(old session, session)
 
   var line_number = 0
-  while not session.has_quit and reader.read_line() is some(line) {
-    line_number += 1
-    output = session.run(line.utf8_lossy()) catch Mistake { message } {
-      fail BadLine { file: reader.name, line_number, message }
-    }
+  while not session.has_quit and reader.read_line() is some(bytes) {
+    for line in lines_of(bytes.utf8_lossy()) {
+      if session.has_quit { return }
+      line_number += 1
+      output = session.run(line) catch Mistake { message } {
+        fail BadLine { file: reader.name, line_number, message }
+      }
 
-    Stdout.write(output)
+      Stdout.write(output)
+    }
   }
 }
 

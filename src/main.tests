@@ -135,7 +135,8 @@ test "a bad or missing file is reported" with scenarios {
 
 test "quit ends a replay" with scenarios {
   with_tool(() => {
-    expect run_command("uart.map", input: "read RX\nquit\nread RX\n")
+    end = each(LineEnd.all).bytes
+    expect run_command("uart.map", input: "read RX{end}quit{end}read RX{end}")
       == CommandResult { stdout: read_of_rx }
   })
 }

@@ -7,6 +7,7 @@ import ./completion { complete }
 import ./device { Device }
 import ./history
 import ./session { Session, counts_mismatches }
+import ./syntax { lines_of }
 
 const label = "mmio> "
 
@@ -66,7 +67,7 @@ fn read_plain_line() -> prompt.LineResult {
 fn run_entry(edit session: Session, entry: Str) {
   claim counts_mismatches(old session, session)
 
-  for line in entry.lines() {
+  for line in lines_of(entry) {
     if session.has_quit { return }
     output = session.run(line) catch e { return complain(e.message) }
     Stdout.write(output)
