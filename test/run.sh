@@ -34,3 +34,8 @@ code=0
 printf 'read RX\noops\n' | "$PROGRAM" fifo.map > out 2>&1 || code=$?
 expect_same "$code" 2
 expect_same "$(tail -n 1 out)" "mmio: standard input:2: 'oops' isn't a command: try help"
+
+# A report that couldn't be written isn't passed off as a run that just had a mismatch.
+code=0
+echo 'read RX = 1' | "$PROGRAM" fifo.map > /dev/full 2> out || code=$?
+expect_same "$code" 101
