@@ -86,6 +86,11 @@ fn main() -> u8 {
   // A run that had a mismatch never looks like a success.
   claim if result == 0 { Value.is_same_number never returned false }
 
+  // The exit code only tells how the trace went if the whole report was written.
+  claim if run called and result <= 2 {
+    after Stdout.write(_) returned _ { Stdout.flush returned :done }
+  }
+
   options = cli.read<Options>("mmio") catch e { return cli.report(e) }
   run(options) catch e {
     complain(match e {
