@@ -92,7 +92,7 @@ fn main() -> u8 {
   }
 
   options = cli.read<Options>("mmio") catch e { return cli.report(e) }
-  run(options) catch e {
+  code = run(options) catch e {
     complain(match e {
       BadLine(bad) => "{bad.file}:{bad.line_number}: {bad.message}"
       io.Error(error) => "{error.unquoted()}"
@@ -101,5 +101,15 @@ fn main() -> u8 {
     })
 
     2
+  }
+
+  // The runtime has these codes for lost output too, but only checks when main returns 0.
+  match Stdout.flush() {
+    :done => code
+    :failed(:closed) => 141
+    :failed(reason) => {
+      complain("some output was lost: {reason}")
+      101
+    }
   }
 }

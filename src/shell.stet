@@ -75,6 +75,7 @@ fn run_entry(edit session: Session, entry: Str) {
 }
 
 pub fn complain(message: Str) {
-  _ = Stdout.flush()  // The message should follow the output that led to it.
+  // The message should follow the output that led to it. If that's lost, main says so at the end.
+  _ = Stdout.flush()
   io.print_error("mmio: {message}")
 }

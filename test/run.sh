@@ -35,7 +35,10 @@ printf 'read RX\noops\n' | "$PROGRAM" fifo.map > out 2>&1 || code=$?
 expect_same "$code" 2
 expect_same "$(tail -n 1 out)" "mmio: standard input:2: 'oops' isn't a command: try help"
 
-# A report that couldn't be written isn't passed off as a run that just had a mismatch.
-code=0
-echo 'read RX = 1' | "$PROGRAM" fifo.map > /dev/full 2> out || code=$?
-expect_same "$code" 101
+# A report that couldn't be written is never passed off as whole, however the trace ends.
+for ending in 'read RX = 1' 'oops' 'quit'; do
+  code=0
+  printf 'read RX\n%s\n' "$ending" | "$PROGRAM" fifo.map > /dev/full 2> out || code=$?
+  expect_same "$code" 101
+  expect_same "$(grep -c '^mmio: some output was lost: ' out)" 1
+done
