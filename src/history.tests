@@ -20,3 +20,21 @@ test "an entry isn't joined to a last line that was cut short" {
   save("read RX")
   expect load().last() == "read RX"
 }
+
+// `room` is how much the disk has free when an entry is saved, or none for plenty.
+type Room = Int where 0 <= it <= 12
+
+test "each entry that was saved is recalled, whatever the disk did to others" (rooms: List<Room?>) {
+  var saved = List<Text>()
+  for address, room in rooms {
+    entry = "read {address} 1"
+    Fs.free_bytes = room else 1_000_000
+    save(entry) catch e {
+      expect e is io.Error { reason: :full, .. } and room is not none
+      continue
+    }
+
+    saved.push(entry)
+    expect load().filter(recalled => saved.has(recalled)) == saved
+  }
+}
