@@ -37,3 +37,4 @@
 - A FIFO has no depth limit.
 - The prompt recalls the last 10,000 entries. If the history file can't be used, it says so once and
   goes on. With no home folder, history lasts for the run. A dumb terminal has no recall or completion.
+- An entry that a full disk cut short may be recalled as far as it got, but is never joined to the next.

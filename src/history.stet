@@ -22,5 +22,15 @@ pub fn load() -> List<Text> {
 pub fn save(entry: Str) {
   state = folder() else return
   io.make_private_folders(state)
-  file_details.append("{state}/history", prompt.encode_history_entry(entry), 0o600)
+  path: Path = "{state}/history"
+  line_break = if ends_mid_line(path) { "\n" } else { "" }
+  file_details.append(path, concat([line_break, prompt.encode_history_entry(entry)]), 0o600)
+}
+
+// A full disk or an editor can leave the last line unfinished. `io.append_lines` checks that too,
+// but it wouldn't make the file private.
+fn ends_mid_line(path: Path) -> Bool {
+  file = io.open(path) catch io.Error { reason: :missing, .. } { return false }
+  size = file.size()
+  size > 0 and file.read_exact(size - 1, 1) is some([last]) and last != '\n'
 }
