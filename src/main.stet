@@ -86,6 +86,11 @@ fn main() -> u8 {
   // A run that had a mismatch never looks like a success.
   claim if result == 0 { Value.is_same_number never returned false }
 
+  // Unless output was lost, the exit code is the run's own, or 2 if that failed.
+  claim cli.read never returned _ or run called
+  claim after run(_) returned code { result == code or Stdout.flush returned :failed(_) }
+  claim run never failed or result == 2 or Stdout.flush returned :failed(_)
+
   // The exit code only tells how the trace went if the whole report was written.
   claim if run called and result <= 2 {
     after Stdout.write(_) returned _ { Stdout.flush returned :done }
