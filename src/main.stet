@@ -1,5 +1,6 @@
 // mmio MAP [TRACE] [-i]
 must be proved
+must only panic explicitly
 
 import cli
 import io

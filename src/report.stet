@@ -2,9 +2,9 @@
 import unicode
 import ./behavior { Effect, State }
 import ./device { Device, Outcome, Step, lanes_within }
-import ./lanes { Lanes, byte_at }
-import ./layout { Layout, Register }
-import ./span { Offset, Span }
+import ./lanes { LaneCount, Lanes, byte_at }
+import ./layout { Layout, Piece, Register }
+import ./span { Offset, Span, address_space }
 import ./syntax { byte_count }
 
 pub table Direction | arrow: Str {
@@ -14,6 +14,8 @@ pub table Direction | arrow: Str {
 
 // Returns a heading, a row for each piece, and the value.
 pub fn access(direction: Direction, span: Span, outcome: Outcome, layout: Layout) -> Text {
+  proved require every step in outcome.steps { lies_in(step.piece, span, layout) }
+
   rows = outcome.steps.map(step => piece_row(direction, span, step, layout))
   "{direction.name} {byte_count(span.size())} at {address(span.start)}\n"
     + unicode.format_table(rows, [])
@@ -21,6 +23,8 @@ pub fn access(direction: Direction, span: Span, outcome: Outcome, layout: Layout
 }
 
 fn piece_row(direction: Direction, whole: Span, step: Step, layout: Layout) -> List<Text> {
+  proved require lies_in(step.piece, whole, layout)
+
   span = step.piece.span
   addresses = "  {address_range(span)}"
   bus_lanes = numbered("lane", span.start - whole.start, span.end - whole.start)
@@ -47,7 +51,12 @@ fn piece_row(direction: Direction, whole: Span, step: Step, layout: Layout) -> L
   ]
 }
 
-fn describe(effect: Effect, width: Int) -> Text {
+// The piece doesn't start before the access, and is inside its register if it has one.
+spec fn lies_in(piece: Piece, whole: Span, layout: Layout) -> Bool {
+  whole.start <= piece.span.start and layout.is_piece_of(whole, piece)
+}
+
+fn describe(effect: Effect, width: LaneCount) -> Text {
   match effect {
     :plain_read => ""
     :write_only_read => "write-only, reads as zeros"
@@ -61,12 +70,14 @@ fn describe(effect: Effect, width: Int) -> Text {
   }
 }
 
-fn loss(lost: u64, width: Int) -> Text {
+fn loss(lost: u64, width: LaneCount) -> Text {
   if lost == 0 { "" } else { ", lost {word_hex(lost, width)} unread" }
 }
 
 // Returns a row for each of the registers that have these indexes.
 pub fn registers(device: Device, indexes: [Size]) -> Text {
+  proved require every index in indexes { index < device.states.size }
+
   if indexes.is_empty() { return "no registers\n" }
   rows = indexes.map(index => register_row(device.layout.registers[index], device.states[index]))
   unicode.format_table(rows, [])
@@ -74,6 +85,8 @@ pub fn registers(device: Device, indexes: [Size]) -> Text {
 
 // It doesn't list the entries, or a trace that fills a FIFO would print them again at each push.
 pub fn pushed(device: Device, index: Size, count: Size) -> Text {
+  proved require index < device.states.size
+
   name = device.layout.registers[index].name
   "pushed {count} to {name}, {device.states[index].queue.size} waiting\n"
 }
@@ -89,7 +102,11 @@ fn register_row(register: Register, state: State) -> List<Text> {
   [address_range(register.span), register.name, state.behavior.name, contents]
 }
 
-fn address(at: Offset) -> Text { "0x{u64(at).hex(4)}" }
+fn address(at: Offset) -> Text {
+  require at < address_space
+
+  "0x{u64(at).hex(4)}"
+}
 
 fn address_range(span: Span) -> Text {
   if span.size() == 1 { return address(span.start) }
@@ -101,7 +118,7 @@ fn numbered(noun: Str, start: Offset, end: Offset) -> Text {
   if end - start == 1 { "{noun} {start}" } else { "{noun}s {start}-{end - 1}" }
 }
 
-fn word_hex(word: u64, width: Int) -> Text { "0x{word.hex(2 * width)}" }
+fn word_hex(word: u64, width: LaneCount) -> Text { "0x{word.hex(2 * width)}" }
 
 // Shows the register's whole width, with dots for the bytes outside `lanes`, as in 0x..beef..
 fn bytes_in_place(word: u64, lanes: Lanes, register: Register) -> Text {
