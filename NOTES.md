@@ -7,6 +7,9 @@
 - **Which byte order?** The spec doesn't say. The bus and the registers are little-endian.
 - **How wide can a register be?** The spec doesn't say. A register is one machine word, of 1 to 8
   bytes, at any alignment. An access can have any width that fits in the 64-bit address space.
+- **Should the prompt give up line editing when output is piped?** The spec doesn't say. It keeps
+  recall and completion, so with `| tee log` the rows on the screen can come out staggered, though the
+  log is right. A plain prompt would avoid that, and `2>&1 | tee log` gets one today.
 
 ## Rules that must always hold
 1. The pieces of an access cover exactly the bytes that I asked for, in ascending address order and
@@ -23,6 +26,7 @@
 ## Other rules
 - A line of a map, a trace or a paste ends with LF, CR LF or CR, and so does its comment.
 - A trace, or a paste of several lines, stops at its first bad line. A mismatch doesn't stop it.
+  But a terminal that doesn't mark a paste, such as a dumb one, has each line run as if it were typed.
 - A mismatch typed at the prompt makes the exit code 1 too, even after `reset`. A typing mistake doesn't.
 - A trace's bad line makes the exit code 2, even after a mismatch.
 - `quit` in a trace ends the run, even with `-i`. If standard input isn't a terminal, `-i` replays it
