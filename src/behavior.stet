@@ -1,31 +1,46 @@
 // What one register does when it's read or written.
-import ./lanes { Lanes }
+import ./fields { Fields }
+import ./lanes { Lane, Lanes }
 
 // A case's name is its word in a register map.
 pub type Behavior =
-  | rw    // read-write
-  | ro    // read-only
-  | wo    // write-only
-  | rc    // read-to-clear
-  | w1c   // write-one-to-clear
-  | w1s   // write-one-to-set
-  | fifo  // a read pops an entry
+  | rw      // read-write
+  | ro      // read-only
+  | wo      // write-only
+  | rc      // read-to-clear
+  | w1c     // write-one-to-clear
+  | w1s     // write-one-to-set
+  | fifo    // a read pops an entry
+  | fields  // each bit has its field's behavior, or is reserved
 
 // What happened to one piece of an access. `lost` has the set bits that a read destroyed in lanes
-// that it didn't cover, which the driver can now never see.
+// that it didn't cover, which the driver can now never see. `reserved` has the reserved bits
+// that a write tried to set.
 pub type Effect =
   | plain_read
   | write_only_read
   | cleared(lost: u64)
+  | cleared_fields(before: u64, after: u64, lost: u64)
   | popped(lost: u64, entries_left: Size)
   | underflow
   | written(before: u64, after: u64)
+  | written_fields(before: u64, after: u64, reserved: u64)
   | read_only_write
   | unmapped_read
   | unmapped_write
 
 // A FIFO keeps its entries in `queue`, oldest first. Every other register keeps a `word`.
-pub data State { behavior: Behavior, word: u64 = 0, queue: Deque<u64> = Deque() }
+pub data State {
+  behavior: Behavior,
+  word: u64 = 0,
+  queue: Deque<u64> = Deque(),
+  fields: Fields = Fields.new(),
+}
+
+// Returns a word with ones in the reserved bits. Only a `fields` register has any.
+pub fn State.reserved(self) -> u64 {
+  if @behavior is :fields { @fields.reserved() } else { 0 }
+}
 
 // Returns the word that a read would see now, with no side effect.
 pub fn State.peek(self) -> u64 {
@@ -35,6 +50,7 @@ pub fn State.peek(self) -> u64 {
     :rw | :ro | :rc | :w1c | :w1s => @word
     :wo => 0
     :fifo => @queue.first() else 0
+    :fields => @word & ~@fields.mask_of(:wo)
   }
 }
 
@@ -48,6 +64,8 @@ pub fn State.fire_read(edit self, lanes: Lanes) -> Effect {
     (((old self).peek() & lanes.mask()) | lost) == (old self).peek()
   }
 
+  claim accounts_for(result, old @word & ~@word, (old self).peek() & lanes.mask())
+
   lost = @peek() & ~lanes.mask()
   match @behavior {
     :rw | :ro | :w1c | :w1s => :plain_read
@@ -57,30 +75,38 @@ pub fn State.fire_read(edit self, lanes: Lanes) -> Effect {
       :cleared(lost)
     }
     :fifo => if @queue.pop_front() is none { :underflow } else { :popped(lost, @queue.size) }
+    :fields => {
+      to_clear = @fields.mask_of(:rc)
+      if to_clear == 0 { return :plain_read }
+      before = @word
+      @word &= ~to_clear
+      :cleared_fields(before, @word, lost & to_clear)
+    }
   }
 }
 
 pub fn State.write(edit self, lanes: Lanes, incoming: u64) -> Effect {
-  claim @behavior == old @behavior and identical(@queue, old @queue)
-  claim reports_write(result, old self, self)
+  claim is_same_kind(old self, self) and identical(@queue, old @queue)
+  claim reports_write(result, old self, self, lanes.merge(0, incoming))
   claim every k in 0..8 {
     if not lanes.has(k) { byte_of(@word, k) == byte_of(old @word, k) }
   }
 
-  claim every k in lanes.start..lanes.end {
-    byte_of(@word, k) == written_byte(@behavior, byte_of(old @word, k), byte_of(incoming, k))
-  }
+  claim every k in lanes.start..lanes.end { writes_byte(old self, self, k, byte_of(incoming, k)) }
+  claim @word & @reserved() == old @word & @reserved()
 
   before = @word
   whole = match @behavior {
     :rw | :wo => incoming
     :w1c => before & ~incoming
     :w1s => before | incoming
+    :fields => @fields.written(before, incoming)
     :ro | :rc | :fifo => return :read_only_write
   }
 
   @word = lanes.merge(before, whole)
-  :written(before, @word)
+  if @behavior is not :fields { return :written(before, @word) }
+  :written_fields(before, @word, lanes.merge(0, incoming) & @reserved())
 }
 
 pub spec fn State.readable_word(self) -> u64 {
@@ -88,15 +114,27 @@ pub spec fn State.readable_word(self) -> u64 {
     return if @queue.size > 0 { @queue[0] } else { 0 }
   }
 
+  if @behavior is :fields { return @word & ~@fields.mask_of(:wo) }
   if @behavior is :wo { 0 } else { @word }
 }
 
-// A read-to-clear register is zero, a FIFO has lost just its oldest entry, and nothing else
-// changed.
+// They have the same behavior and the same fields, whatever they hold.
+pub spec fn is_same_kind(a: State, b: State) -> Bool {
+  a.behavior == b.behavior and identical(a.fields, b.fields)
+}
+
+// A read-to-clear register or field is zero, a FIFO has lost just its oldest entry, and nothing
+// else changed.
 pub spec fn is_read_once(before: State, after: State) -> Bool {
   pops = if before.behavior is :fifo and before.queue.size > 0 { 1 } else { 0 }
-  after.behavior == before.behavior
-    and after.word == (if before.behavior is :rc { 0 } else { before.word })
+  word = match before.behavior {
+    :rc => 0
+    :fields => before.word & ~before.fields.mask_of(:rc)
+    else => before.word
+  }
+
+  is_same_kind(before, after)
+    and after.word == word
     and after.queue.size == before.queue.size - pops
     and every i in 0..after.queue.size { after.queue[i] == before.queue[i + pops] }
 }
@@ -112,7 +150,22 @@ pub spec fn reports_read(effect: Effect, before: State, lanes: Lanes) -> Bool {
     :fifo => effect is :popped(lost, entries_left)
       and is_all_but(lost, before.queue[0], lanes)
       and entries_left == before.queue.size - 1
+    :fields if before.fields.list.all(field => field.behavior is not :rc) => effect is :plain_read
+    :fields => effect is :cleared_fields(was, now, lost)
+      and was == before.word
+      and now == was & ~before.fields.mask_of(:rc)
+      and is_all_but(lost, was & ~now, lanes)
   }
+}
+
+// Each bit that was cleared is among those that were seen, or the effect reports it as lost.
+pub spec fn accounts_for(effect: Effect, cleared: u64, seen: u64) -> Bool {
+  lost = match effect {
+    :cleared(bits) | :cleared_fields(_, _, bits) => bits
+    else => 0
+  }
+
+  cleared & ~(seen | lost) == 0
 }
 
 // `rest` has the word's bytes on both sides of the lanes, and zeros in them.
@@ -122,19 +175,27 @@ pub spec fn is_all_but(rest: u64, word: u64, lanes: Lanes) -> Bool {
   }
 }
 
-// The effect has the register's word before and after a write, or says that it was ignored.
-pub spec fn reports_write(effect: Effect, before: State, after: State) -> Bool {
+// The effect has the register's word before and after a write, and the reserved bits that were
+// sent, or says that it was ignored.
+pub spec fn reports_write(effect: Effect, before: State, after: State, sent: u64) -> Bool {
   match before.behavior {
     :rw | :wo | :w1c | :w1s => effect == :written(before.word, after.word)
+    :fields => effect == :written_fields(before.word, after.word, sent & before.reserved())
     :ro | :rc | :fifo => effect is :read_only_write and after.word == before.word
   }
 }
 
-pub spec fn written_byte(behavior: Behavior, before: u8, incoming: u8) -> u8 {
-  match behavior {
-    :rw | :wo => incoming
-    :w1c => before & ~incoming
-    :w1s => before | incoming
-    :ro | :rc | :fifo => before
+// The byte in this lane was written as the register's behavior says, or as each bit's field does.
+pub spec fn writes_byte(before: State, after: State, lane: Lane, incoming: u8) -> Bool {
+  was = byte_of(before.word, lane)
+  now = byte_of(after.word, lane)
+  match before.behavior {
+    :rw | :wo => now == incoming
+    :w1c => now == was & ~incoming
+    :w1s => now == was | incoming
+    :ro | :rc | :fifo => now == was
+    :fields => every k in 0..8 {
+      before.fields.writes_bit(8 * lane + k, before.word, after.word, has_bit(incoming, k))
+    }
   }
 }

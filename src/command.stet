@@ -1,11 +1,13 @@
 // Reads the commands that are typed at the prompt or recorded in a trace.
 import unicode
-import ./behavior { Behavior }
+import ./behavior { State, is_same_kind }
 import ./device { Device }
 import ./layout { Register }
 import ./register_map { starts_like_name }
 import ./span { Offset, Span }
-import ./syntax { Mistake, parse_offset, parse_value, parse_word, past_the_end, span_at, words_of }
+import ./syntax {
+  Mistake, parse_offset, parse_value, parse_word, past_the_end, refuse_reserved, span_at, words_of,
+}
 import ./value { Value }
 
 // A register is given by its index.
@@ -49,9 +51,9 @@ pub fn help() -> Text {
     + "Numbers look like 26, 0x1a or 0b11010. Lane 0 is the lowest address and the lowest byte.\n"
 }
 
-// Knows a device's registers by name.
-pub type Parser { registers: List<Register>, behaviors: List<Behavior>, indexes: Map<Text, Size> }
-  claim @behaviors.size == @registers.size
+// Knows a device's registers by name. It keeps their states only for their behaviors and fields.
+pub type Parser { registers: List<Register>, states: List<State>, indexes: Map<Text, Size> }
+  claim @states.size == @registers.size
   claim every name, index in @indexes { index < @registers.size and @registers[index].name == name }
 
 pub fn Parser.new(device: Device) -> Parser {
@@ -59,14 +61,14 @@ pub fn Parser.new(device: Device) -> Parser {
 
   var indexes = Map<Text, Size>()
   for index, register in device.layout.registers { indexes[register.name] = index }
-  behaviors = device.states.map(state => state.behavior)
-  Parser { registers: device.layout.registers, behaviors, indexes }
+  states = device.states.map(state => State { behavior: state.behavior, fields: state.fields })
+  Parser { registers: device.layout.registers, states, indexes }
 }
 
-// Its copies of the registers and their behaviors agree with the device.
+// Its copies of the registers, their behaviors and their fields agree with the device.
 pub spec fn Parser.is_for(self, device: Device) -> Bool {
   @registers == device.layout.registers
-    and every i in 0..@behaviors.size { @behaviors[i] == device.states[i].behavior }
+    and every i in 0..@states.size { is_same_kind(@states[i], device.states[i]) }
 }
 
 // It names only the device's registers, and its data fits where it goes.
@@ -116,13 +118,18 @@ fn Parser.parse_operands(self, verb: Verb, operands: [Str]) -> Command? {
     :set => {
       [name, value] = operands else return none
       index = @index_of(name)
-      if @behaviors[index] is :fifo { fail Mistake { message: "{name} is a FIFO: use push" } }
-      :set(index, parse_word(value, @registers[index]))
+      if @states[index].behavior is :fifo { fail Mistake { message: "{name} is a FIFO: use push" } }
+      word = parse_word(value, @registers[index])
+      refuse_reserved(word, @registers[index], @states[index].reserved())
+      :set(index, word)
     }
     :push => {
       [name, _, ..] = operands else return none
       index = @index_of(name)
-      if @behaviors[index] is not :fifo { fail Mistake { message: "{name} isn't a FIFO: use set" } }
+      if @states[index].behavior is not :fifo {
+        fail Mistake { message: "{name} isn't a FIFO: use set" }
+      }
+
       :push(index, operands[1..].map(value => parse_word(value, @registers[index])))
     }
     :show if operands.is_empty() => :show(List.filled_by(@registers.size, index => index))

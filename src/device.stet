@@ -1,5 +1,7 @@
 // A device: its registers, what they hold, and what a guest's accesses do to them.
-import ./behavior { Effect, State, is_read_once, reports_read, reports_write, written_byte }
+import ./behavior {
+  Effect, State, is_read_once, is_same_kind, reports_read, reports_write, writes_byte,
+}
 import ./lanes { Lanes }
 import ./layout { Layout, Piece, Register }
 import ./span { Offset, Span }
@@ -155,9 +157,11 @@ pub fn Device.push(edit self, index: Size, entry: u64) {
   @states[index].queue.push_back(entry)
 }
 
-// Nothing is wider than the register, and nothing is kept where `show` wouldn't list it.
+// Nothing is wider than the register, no reserved bit is set, and nothing is kept where `show`
+// wouldn't list it.
 pub spec fn can_hold(register: Register, state: State) -> Bool {
   register.fits(state.word)
+    and state.word & state.reserved() == 0
     and (every entry in state.queue.items() { register.fits(entry) })
     and if state.behavior is :fifo { state.word == 0 } else { state.queue.size == 0 }
 }
@@ -166,6 +170,7 @@ pub spec fn Device.can_set(self, index: Size, word: u64) -> Bool {
   index < @states.size
     and @states[index].behavior is not :fifo
     and @layout.registers[index].fits(word)
+    and word & @states[index].reserved() == 0
 }
 
 pub spec fn Device.can_push(self, index: Size, entries: [u64]) -> Bool {
@@ -226,7 +231,7 @@ pub spec fn is_after_push(before: Device, after: Device, index: Size, entries: [
 spec fn changes_only(before: Device, after: Device, index: Size) -> Bool {
   identical(after.layout, before.layout)
     and index < before.states.size
-    and after.states[index].behavior == before.states[index].behavior
+    and is_same_kind(before.states[index], after.states[index])
     and every i in 0..before.states.size {
       i == index or identical(after.states[i], before.states[i])
     }
@@ -283,7 +288,7 @@ spec fn is_write_report(
   index = step.piece.register else return step.effect is :unmapped_write and step.word == 0
   register = layout.registers.get(index) else return false
   index < min(before.size, after.size)
-    and reports_write(step.effect, before[index], after[index])
+    and reports_write(step.effect, before[index], after[index], step.word)
     and every k in 0..8 {
       address = register.span.start + k
       byte_of(step.word, k)
@@ -297,7 +302,7 @@ spec fn is_write_report(
 
 // The register's bytes outside the access are unchanged, and nothing was popped.
 spec fn keeps_the_rest(access: Span, register: Register, before: State, after: State) -> Bool {
-  after.behavior == before.behavior and identical(after.queue, before.queue) and every k in 0..8 {
+  is_same_kind(before, after) and identical(after.queue, before.queue) and every k in 0..8 {
     address = register.span.start + k
     (access.has(address) and register.span.has(address))
       or byte_of(after.word, k) == byte_of(before.word, k)
@@ -315,11 +320,7 @@ spec fn takes_bytes_of(
   every k in 0..8 {
     address = register.span.start + k
     if access.has(address) and register.span.has(address) {
-      byte_of(after.word, k) == written_byte(
-        before.behavior,
-        byte_of(before.word, k),
-        value.byte(address - access.start),
-      )
+      writes_byte(before, after, k, value.byte(address - access.start))
     }
   }
 }

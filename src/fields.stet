@@ -49,6 +49,34 @@ pub fn Fields.reserved(self) -> u64 {
   mask
 }
 
+// Returns what the word becomes if all of it is written.
+pub fn Fields.written(self, before: u64, incoming: u64) -> u64 {
+  claim every k in 0..64 { @writes_bit(k, before, result, has_bit(incoming, k)) }
+
+  stored = @mask_of(:rw) | @mask_of(:wo)
+  ones_to_set = incoming & (stored | @mask_of(:w1s))
+  ones_to_clear = (~incoming & stored) | (incoming & @mask_of(:w1c))
+  (before & ~ones_to_clear) | ones_to_set
+}
+
+// The bit changed as its own field says, or not at all if it's reserved.
+pub spec fn Fields.writes_bit(self, bit: Int, before: u64, after: u64, incoming: Bool) -> Bool {
+  was = has_bit(before, bit)
+  now = has_bit(after, bit)
+  (not @reserves(bit) or now == was) and every field in @list {
+    not field.bits.has(bit) or now == written_bit(field.behavior, was, incoming)
+  }
+}
+
+spec fn written_bit(behavior: Behavior, before: Bool, incoming: Bool) -> Bool {
+  match behavior {
+    :rw | :wo => incoming
+    :w1c => before and not incoming
+    :w1s => before or incoming
+    else => before
+  }
+}
+
 // The bit is in a field with this behavior.
 pub spec fn Fields.gives(self, bit: Int, behavior: Behavior) -> Bool {
   any field in @list { field.bits.has(bit) and field.behavior == behavior }

@@ -2,7 +2,7 @@
 import ./behavior { Behavior, State }
 import ./device { Device, can_hold }
 import ./layout { Register, max_register_bytes }
-import ./syntax { Mistake, parse_offset, parse_word, span_at, words_of }
+import ./syntax { Mistake, parse_offset, parse_word, refuse_reserved, span_at, words_of }
 
 pub data MapMistake { line_number: Int, message: Text }
 
@@ -60,7 +60,9 @@ fn parse_register(words: [Str]) -> (Register, State) {
   }
 
   register = Register { name, span }
-  (register, starting_state(behavior, words[4..].map(word => parse_word(word, register))))
+  state = starting_state(behavior, words[4..].map(word => parse_word(word, register)))
+  refuse_reserved(state.word, register, state.reserved())
+  (register, state)
 }
 
 fn starting_state(behavior_name: Str, values: [u64]) -> State {

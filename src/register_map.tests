@@ -26,7 +26,8 @@ test "a mistake names its line" {
   expect refusal("1A 0 4 rw").starts_with("1: '1A' isn't a name")
   expect refusal("A 0 0 rw") == "1: a width is at least 1 byte"
   expect refusal("A 0 32 rw") == "1: a register's width is 1 to 8 bytes, not 32"
-  expect refusal("A 0 4 x") == "1: 'x' isn't a behavior: use one of rw, ro, wo, rc, w1c, w1s, fifo"
+  expect refusal("A 0 4 x")
+    == "1: 'x' isn't a behavior: use one of rw, ro, wo, rc, w1c, w1s, fifo, fields"
   expect refusal("A 0 2 fifo 1 0x10000") == "1: 0x10000 doesn't fit in 2 bytes"
   expect refusal("A 0 2 rw 1 2") == "1: only a fifo can start with several values"
   expect refusal("A 0xffffffffffffffff 2 rw")

@@ -60,14 +60,20 @@ fn describe(effect: Effect, width: LaneCount) -> Text {
   match effect {
     :plain_read => ""
     :write_only_read => "write-only, reads as zeros"
-    :cleared(lost) => "cleared" + loss(lost, width)
+    :cleared(lost) | :cleared_fields(_, _, lost) => "cleared" + loss(lost, width)
     :popped(lost, entries_left) => "popped, {entries_left} left" + loss(lost, width)
     :underflow => "FIFO is empty, reads as zeros"
-    :written(before, after) => "was {word_hex(before, width)}, now {word_hex(after, width)}"
+    :written(before, after) | :written_fields(before, after, 0) => change(before, after, width)
+    :written_fields(before, after, reserved) =>
+      "{change(before, after, width)}, reserved {word_hex(reserved, width)} ignored"
     :read_only_write => "read-only, write ignored"
     :unmapped_read => "reads as all ones"
     :unmapped_write => "write ignored"
   }
+}
+
+fn change(before: u64, after: u64, width: LaneCount) -> Text {
+  "was {word_hex(before, width)}, now {word_hex(after, width)}"
 }
 
 fn loss(lost: u64, width: LaneCount) -> Text {

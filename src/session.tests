@@ -1,4 +1,5 @@
 import ./register_map
+import ./syntax { Mistake }
 
 fn sample() -> Session {
   Session.new(register_map.parse(["CTRL 0 4 rw 0x11223344", "RX 4 2 fifo 0x4142 0x4344"]))
@@ -103,4 +104,14 @@ test "the other commands say what's wrong too" {
 test "help lists the commands" {
   var session = sample()
   expect session.run("help").starts_with("read WHERE [WIDTH] [= VALUE]  read as the driver")
+}
+
+test "a fields register with no fields is all reserved" {
+  var session = Session.new(register_map.parse(["A 0 2 fields"]))
+  expect session.run("write A+1 1 0x81")
+    .contains("was 0x0000, now 0x0000, reserved 0x8100 ignored\n")
+  expect session.run("read A = 0").ends_with("lanes 0-1  0x0000\n  value 0x0000\n")
+  expect session.run("set A 0") == "0x0000-0x0001  A  fields  0x0000\n"
+  expect session.run("set A 0x10") fails Mistake { message: "that sets A's reserved bits 0x0010" }
+  expect register_map.parse(["A 0 2 fields 1"]) fails _
 }

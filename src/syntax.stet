@@ -55,6 +55,15 @@ pub fn parse_word(word: Str, register: Register) -> u64 {
   parse_value(word, register.span.size()).extract(0, register.lanes())
 }
 
+// Refuses a value for the whole of a register if it sets any of the reserved bits.
+pub fn refuse_reserved(word: u64, register: Register, reserved: u64) {
+  claim fails == (word & reserved != 0)
+
+  if word & reserved == 0 { return }
+  bits = (word & reserved).hex(2 * register.lanes().end)
+  fail Mistake { message: "that sets {register.name}'s reserved bits 0x{bits}" }
+}
+
 pub fn byte_count(count: Offset) -> Text {
   if count == 1 { "1 byte" } else { "{count} bytes" }
 }
