@@ -157,11 +157,16 @@ pub fn Device.push(edit self, index: Size, entry: u64) {
   @states[index].queue.push_back(entry)
 }
 
-// Nothing is wider than the register, no reserved bit is set, and nothing is kept where `show`
-// wouldn't list it.
+// It all fits, and no reserved bit is set.
 pub spec fn can_hold(register: Register, state: State) -> Bool {
+  has_room_for(register, state) and state.word & state.reserved() == 0
+}
+
+// Nothing is wider than the register, and nothing is kept where `show` wouldn't list it.
+pub spec fn has_room_for(register: Register, state: State) -> Bool {
   register.fits(state.word)
-    and state.word & state.reserved() == 0
+    and (every field in state.fields.list { register.has_bits(field.bits) })
+    and (state.behavior is :fields or state.fields.list.is_empty())
     and (every entry in state.queue.items() { register.fits(entry) })
     and if state.behavior is :fifo { state.word == 0 } else { state.queue.size == 0 }
 }

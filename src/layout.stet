@@ -1,4 +1,5 @@
 // Where the registers are, and how an access is split among them.
+import ./bits { Bits }
 import ./lanes { Lanes }
 import ./span { Offset, Span }
 
@@ -11,6 +12,10 @@ pub fn Register.lanes(self) -> Lanes { Lanes { start: 0, end: Int(@span.size()) 
 // The word has no bits beyond the register's width.
 pub spec fn Register.fits(self, word: u64) -> Bool {
   every k in 0..8 { @span.start + k < @span.end or byte_of(word, k) == 0 }
+}
+
+pub spec fn Register.has_bits(self, bits: Bits) -> Bool {
+  bits.high < 8 * (@span.end - @span.start)
 }
 
 pub type Layout { pub readonly registers: List<Register> = [] }

@@ -1,13 +1,17 @@
 // Reads a register map, which has a line for each register: NAME OFFSET WIDTH BEHAVIOR [VALUE...]
+// A `fields` register is followed by a line for each field: .NAME BITS BEHAVIOR
 import ./behavior { Behavior, State }
-import ./device { Device, can_hold }
+import ./device { Device, has_room_for }
+import ./fields { Field, FieldBehavior }
 import ./layout { Register, max_register_bytes }
-import ./syntax { Mistake, parse_offset, parse_word, refuse_reserved, span_at, words_of }
+import ./syntax {
+  Mistake, parse_bits, parse_offset, parse_word, refuse_reserved, span_at, words_of,
+}
 
 pub data MapMistake { line_number: Int, message: Text }
 
 type Entry { line_number: Int, register: Register, state: State }
-  claim can_hold(@register, @state)
+  claim has_room_for(@register, @state)
 
 // The registers may be listed in any order.
 pub fn parse(lines: [Text]) -> Device {
@@ -16,16 +20,16 @@ pub fn parse(lines: [Text]) -> Device {
     line_number = index + 1
     words = words_of(line)
     if words.is_empty() { continue }
-    (register, state) = parse_register(words) catch e {
+    add_line(edit entries, edit line_of_name, words, line_number) catch e {
       fail MapMistake { line_number, message: e.message }
     }
+  }
 
-    if line_of_name.get(register.name) is some(first) {
-      fail MapMistake { line_number, message: "{register.name} is already defined on line {first}" }
+  // Which bits are reserved is only known once all the fields have been read.
+  for entry in entries {
+    refuse_reserved(entry.state.word, entry.register, entry.state.reserved()) catch e {
+      fail MapMistake { line_number: entry.line_number, message: e.message }
     }
-
-    line_of_name[register.name] = line_number
-    entries.push(Entry { line_number, register, state })
   }
 
   entries.sort_by(entry => entry.register.span.start)
@@ -37,6 +41,39 @@ pub fn parse(lines: [Text]) -> Device {
   device
 }
 
+fn add_line(
+  edit entries: List<Entry>,
+  edit line_of_name: Map<Text, Int>,
+  words: [Str],
+  line_number: Int,
+) {
+  if not (words.first() is some(first) and first.starts_with(".")) {
+    (register, state) = parse_register(words)
+    define(edit line_of_name, register.name, line_number)
+    entries.push(Entry { line_number, register, state })
+    return
+  }
+
+  edit owner = entries.last() else fail Mistake { message: "a field needs a register above it" }
+  if owner.state.behavior is not :fields {
+    fail Mistake { message: "{owner.register.name} can't have a field: its behavior isn't fields" }
+  }
+
+  field = parse_field(words, owner.register)
+  define(edit line_of_name, field.name, line_number)
+  if owner.state.fields.add(field) is some(other) {
+    fail Mistake { message: "{field.name} shares a bit with {other.name}" }
+  }
+}
+
+fn define(edit line_of_name: Map<Text, Int>, name: Str, line_number: Int) {
+  if line_of_name.get(name) is some(first) {
+    fail Mistake { message: "{name} is already defined on line {first}" }
+  }
+
+  line_of_name[name] = line_number
+}
+
 fn overlap(entry: Entry, other: Entry) -> MapMistake {
   MapMistake {
     line_number: entry.line_number,
@@ -45,24 +82,40 @@ fn overlap(entry: Entry, other: Entry) -> MapMistake {
 }
 
 fn parse_register(words: [Str]) -> (Register, State) {
-  claim if succeeds { can_hold(result.0, result.1) }
+  claim if succeeds { has_room_for(result.0, result.1) }
 
   [name, offset, width, behavior, ..] = words
     else fail Mistake { message: "expected NAME OFFSET WIDTH BEHAVIOR [VALUE...]" }
 
-  if not is_name(name) {
-    fail Mistake { message: "'{name}' isn't a name: use a letter, then letters, digits, _ or ." }
-  }
-
+  check_name(name)
   span = span_at(parse_offset(offset), parse_offset(width))
   if span.size() > max_register_bytes {
     fail Mistake { message: "a register's width is 1 to {max_register_bytes} bytes, not {width}" }
   }
 
   register = Register { name, span }
-  state = starting_state(behavior, words[4..].map(word => parse_word(word, register)))
-  refuse_reserved(state.word, register, state.reserved())
-  (register, state)
+  (register, starting_state(behavior, words[4..].map(word => parse_word(word, register))))
+}
+
+fn parse_field(words: [Str], register: Register) -> Field {
+  claim if succeeds { register.has_bits(result.bits) }
+
+  [dotted_name, bits, behavior] = words
+    else fail Mistake { message: "expected .NAME BITS BEHAVIOR" }
+  check_name(dotted_name.trim_prefix("."))
+  Field {
+    name: register.name + dotted_name,
+    bits: parse_bits(bits, register),
+    behavior: parse_field_behavior(behavior),
+  }
+}
+
+fn parse_field_behavior(word: Str) -> FieldBehavior {
+  known = Behavior.all.filter_map(behavior => FieldBehavior.of(behavior))
+  known.first_where(behavior => behavior.name == word) else {
+    names = known.map(behavior => behavior.name).join(", ")
+    fail Mistake { message: "'{word}' isn't a field's behavior: use one of {names}" }
+  }
 }
 
 fn starting_state(behavior_name: Str, values: [u64]) -> State {
@@ -81,6 +134,12 @@ fn starting_state(behavior_name: Str, values: [u64]) -> State {
 
 // A command tells a name from an address by its first character.
 pub fn starts_like_name(word: Str) -> Bool { word.get(0) is some(first) and first.is_letter() }
+
+fn check_name(word: Str) {
+  if not is_name(word) {
+    fail Mistake { message: "'{word}' isn't a name: use a letter, then letters, digits, _ or ." }
+  }
+}
 
 fn is_name(word: Str) -> Bool {
   starts_like_name(word) and word.bytes.all(c => c.is_letter() or c.is_digit() or c is '_' | '.')

@@ -1,5 +1,6 @@
 // The lines, words and numbers that register maps and commands are both written in.
 import big { Nat }
+import ./bits { Bit, Bits }
 import ./layout { Register }
 import ./span { Offset, Span }
 import ./value { Value }
@@ -53,6 +54,26 @@ pub fn parse_word(word: Str, register: Register) -> u64 {
   claim if succeeds { register.fits(result) }
 
   parse_value(word, register.span.size()).extract(0, register.lanes())
+}
+
+// Reads one bit of a register, or HIGH:LOW.
+pub fn parse_bits(word: Str, register: Register) -> Bits {
+  claim if succeeds { register.has_bits(result) }
+
+  (first, second) = word.cut(':')
+  high = parse_bit(first, register)
+  low = parse_bit(second else first, register)
+  if high < low {
+    fail Mistake { message: "{word} is backward: write HIGH:LOW" }
+  }
+
+  Bits { high, low }
+}
+
+fn parse_bit(word: Str, register: Register) -> Bit {
+  count = 8 * register.lanes().end
+  if parse_number(word).to_u64() is some(bit) and bit < count { return Int(bit) }
+  fail Mistake { message: "{register.name} has bits 0 to {count - 1}, not {word}" }
 }
 
 // Refuses a value for the whole of a register if it sets any of the reserved bits.
