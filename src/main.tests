@@ -270,3 +270,84 @@ test "with no home folder, history lasts for the run" with scenarios {
     expect not screen(tool).contains("history")
   })
 }
+
+fn run_with_map(map: Str, input: Str) -> CommandResult {
+  scenarios.write_file("dev.map", map)
+  run_command("dev.map", input: input)
+}
+
+const csr_map = "CSR 0x00 2 fields 0x10b\n  .MODE 3:1 rw\n  .DONE 8 w1c\n  .EN 0 rw\n  .BUSY 9 ro\n"
+
+test "a read of either byte clears all the rc fields" with scenarios {
+  map = "STAT 0x04 2 fields 0x985\n  .READY 0 ro\n  .PARITY 2 rc\n  .ERRORS 9:6 rc\n  .IRQ 11 w1c\nRX 0x06 1 fifo 0x41 0x42\n"
+  input = "read 3 2\nread STAT = 0x0801\nreset\nread STAT+1 2\nshow\n"
+  stdout = """
+    read 2 bytes at 0x0003
+      0x0003  (unmapped)          ->  lane 0          reads as all ones
+      0x0004  STAT        byte 0  ->  lane 1  0x..85  cleared, lost 0x0100 unread
+        STAT.PARITY 2 rc 0x1 -> 0x0
+        STAT.ERRORS 9:6 rc 0x6 -> 0x0
+      value 0x85ff
+    read 2 bytes at 0x0004
+      0x0004-0x0005  STAT  bytes 0-1  ->  lanes 0-1  0x0801  cleared
+      value 0x0801
+    every register is back as the map has it
+    read 2 bytes at 0x0005
+      0x0005  STAT  byte 1  ->  lane 0  0x09..  cleared, lost 0x0084 unread
+        STAT.PARITY 2 rc 0x1 -> 0x0
+        STAT.ERRORS 9:6 rc 0x6 -> 0x0
+      0x0006  RX    byte 0  ->  lane 1  0x41    popped, 1 left
+      value 0x4109
+    0x0004-0x0005  STAT  fields  0x0801
+        STAT.READY 0 ro 0x1
+        STAT.PARITY 2 rc 0x0
+        STAT.ERRORS 9:6 rc 0x0
+        STAT.IRQ 11 w1c 0x1
+    0x0006         RX    fifo    [0x42]
+
+    """
+
+  with_tool(() => expect run_with_map(map, input) == CommandResult { stdout })
+}
+
+test "setting a reserved bit is refused" with scenarios {
+  input = "set CSR 0x0200\nset CSR 0x0010\nshow\n"
+  stdout = """
+    0x0000-0x0001  CSR  fields  0x0200
+        CSR.EN 0 rw 0x0
+        CSR.MODE 3:1 rw 0x0
+        CSR.DONE 8 w1c 0x0
+        CSR.BUSY 9 ro 0x1
+
+    """
+
+  with_tool(
+    () => expect run_with_map(csr_map, input) == CommandResult {
+      exit_code: 2,
+      stdout,
+      stderr: "mmio: standard input:2: that sets CSR's reserved bits 0x0010\n",
+    }
+  )
+}
+
+test "a map whose fields share a bit is refused" with scenarios {
+  map = "CSR 0 2 fields\n  .HIGH 7:4 rw\n\n  # the low bits\n  .LOW 4:0 ro\n"
+  input = "show\n"
+  with_tool(
+    () => expect run_with_map(map, input) == CommandResult {
+      exit_code: 2,
+      stderr: "mmio: dev.map:5: CSR.LOW shares a bit with CSR.HIGH\n",
+    }
+  )
+}
+
+test "a map that sets a reserved bit is refused" with scenarios {
+  map = "ID 4 1 ro 7\nCSR 0 2 fields 0x0003\n  .EN 0 rw\n"
+  input = "show\n"
+  with_tool(
+    () => expect run_with_map(map, input) == CommandResult {
+      exit_code: 2,
+      stderr: "mmio: dev.map:2: that sets CSR's reserved bits 0x0002\n",
+    }
+  )
+}

@@ -2,6 +2,7 @@
 import unicode
 import ./behavior { Effect, State }
 import ./device { Device, Outcome, Step, lanes_within }
+import ./fields { Field }
 import ./lanes { LaneCount, Lanes, byte_at }
 import ./layout { Layout, Piece, Register }
 import ./span { Offset, Span, address_space }
@@ -12,15 +13,53 @@ pub table Direction | arrow: Str {
   write             | "<-"
 }
 
-// Returns a heading, a row for each piece, and the value.
-pub fn access(direction: Direction, span: Span, outcome: Outcome, layout: Layout) -> Text {
-  proved require every step in outcome.steps { lies_in(step.piece, span, layout) }
+// Returns a heading, a row for each piece with the fields that it changed, and the value.
+pub fn access(direction: Direction, span: Span, outcome: Outcome, device: Device) -> Text {
+  proved require every step in outcome.steps { lies_in(step.piece, span, device.layout) }
 
-  rows = outcome.steps.map(step => piece_row(direction, span, step, layout))
+  rows = outcome.steps.map(step => piece_row(direction, span, step, device.layout))
   "{direction.name} {byte_count(span.size())} at {address(span.start)}\n"
-    + unicode.format_table(rows, [])
+    + table_with_lines(rows, outcome.steps.map(step => changed_fields(step, device)))
     + "  value {outcome.value.hex()}\n"
 }
+
+// Puts `below[i]` under row i, where it doesn't affect the columns.
+fn table_with_lines(rows: [List<Text>], below: [Text]) -> Text {
+  aligned = unicode.format_table(rows, [])
+  if below.all(lines => lines.is_empty()) { return aligned }
+
+  var text = ""
+  for index, row in aligned.lines() {
+    text.add("{row}\n{below.get(index) else panic("a table has one line for each row")}")
+  }
+
+  text
+}
+
+// Returns a line for each field that the step changed.
+fn changed_fields(step: Step, device: Device) -> Text {
+  proved require if step.piece.register is some(index) { index < device.states.size }
+
+  index = step.piece.register else return ""
+  :cleared_fields(before, after, _) | :written_fields(before, after, _) = step.effect else return ""
+  var text = ""
+  for field in device.states[index].fields.list {
+    (was, now) = (field.bits.value_in(before), field.bits.value_in(after))
+    if was != now {
+      text.add(field_line(field, "{field_hex(was)} -> {field_hex(now)}"))
+    }
+  }
+
+  text
+}
+
+fn field_line(field: Field, contents: Str) -> Text {
+  bits = field.bits
+  position = if bits.high == bits.low { "{bits.low}" } else { "{bits.high}:{bits.low}" }
+  "    {field.name} {position} {field.behavior.name} {contents}\n"
+}
+
+fn field_hex(value: u64) -> Text { "0x{value.hex(1)}" }
 
 fn piece_row(direction: Direction, whole: Span, step: Step, layout: Layout) -> List<Text> {
   proved require lies_in(step.piece, whole, layout)
@@ -80,13 +119,19 @@ fn loss(lost: u64, width: LaneCount) -> Text {
   if lost == 0 { "" } else { ", lost {word_hex(lost, width)} unread" }
 }
 
-// Returns a row for each of the registers that have these indexes.
+// Returns a row for each of the registers that have these indexes, with its fields under it.
 pub fn registers(device: Device, indexes: [Size]) -> Text {
   proved require every index in indexes { index < device.states.size }
 
   if indexes.is_empty() { return "no registers\n" }
   rows = indexes.map(index => register_row(device.layout.registers[index], device.states[index]))
-  unicode.format_table(rows, [])
+  table_with_lines(rows, indexes.map(index => stored_fields(device.states[index])))
+}
+
+fn stored_fields(state: State) -> Text {
+  state.fields.list
+    .map(field => field_line(field, field_hex(field.bits.value_in(state.word))))
+    .join("")
 }
 
 // It doesn't list the entries, or a trace that fills a FIFO would print them again at each push.

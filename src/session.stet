@@ -46,8 +46,8 @@ pub fn Session.run(edit self, line: Str) -> Text {
     parser.parse(line) returns some(:read(span, _)) and access == span
   }
 
-  claim every Device.read(device, access) returned outcome {
-    succeeds and result.starts_with(report.access(:read, access, outcome, device.layout))
+  claim every Device.read(_, access) returned outcome {
+    succeeds and result.starts_with(report.access(:read, access, outcome, @device))
   }
 
   // The same goes for a write.
@@ -59,8 +59,8 @@ pub fn Session.run(edit self, line: Str) -> Text {
       and identical(sent, value)
   }
 
-  claim every Device.write(device, access, _) returned outcome {
-    succeeds and result == report.access(:write, access, outcome, device.layout)
+  claim every Device.write(_, access, _) returned outcome {
+    succeeds and result == report.access(:write, access, outcome, @device)
   }
 
   claim counts_mismatches(old self, self)
@@ -78,7 +78,7 @@ fn Session.apply(edit self, command: Command) -> Text {
     :read(span, expected) => @read(span, expected)
     :write(span, value) => {
       outcome = @device.write(span, value)
-      report.access(:write, span, outcome, @device.layout)
+      report.access(:write, span, outcome, @device)
     }
     :set(register, word) => {
       @device.set(register, word)
@@ -104,7 +104,7 @@ fn Session.apply(edit self, command: Command) -> Text {
 fn Session.read(edit self, span: Span, expected: Value?) -> Text {
   outcome = @device.read(span)
   proof if expected is some(value) { reads_as_one_number(old @device, span, outcome.value, value) }
-  var text = report.access(:read, span, outcome, @device.layout)
+  var text = report.access(:read, span, outcome, @device)
   if expected is some(value) and not value.is_same_number(outcome.value) {
     @mismatches += 1
     text.add("  MISMATCH: expected {value.hex()}\n")
