@@ -2,11 +2,13 @@
 import unicode
 import ./behavior { State, is_same_kind }
 import ./device { Device }
+import ./fields { Field }
 import ./layout { Register }
 import ./register_map { starts_like_name }
 import ./span { Offset, Span }
 import ./syntax {
-  Mistake, parse_offset, parse_value, parse_word, past_the_end, refuse_reserved, span_at, words_of,
+  Mistake, parse_field_value, parse_offset, parse_value, parse_word, past_the_end, refuse_reserved,
+  span_at, words_of,
 }
 import ./value { Value }
 
@@ -15,6 +17,7 @@ pub type Command =
   | read(Span, expected: Value?)
   | write(Span, Value)
   | set(register: Size, word: u64)
+  | set_field(register: Size, Field, value: u64)
   | push(register: Size, entries: List<u64>)
   | show(registers: List<Size>)
   | reset
@@ -51,10 +54,18 @@ pub fn help() -> Text {
     + "Numbers look like 26, 0x1a or 0b11010. Lane 0 is the lowest address and the lowest byte.\n"
 }
 
-// Knows a device's registers by name. It keeps their states only for their behaviors and fields.
-pub type Parser { registers: List<Register>, states: List<State>, indexes: Map<Text, Size> }
+// Knows a device's registers and fields by name.
+pub type Parser {
+  registers: List<Register>,
+  states: List<State>,  // kept only for their behaviors and fields
+  indexes: Map<Text, Size>,
+  fields: Map<Text, (Size, Field)>,  // each with its register's index
+}
   claim @states.size == @registers.size
   claim every name, index in @indexes { index < @registers.size and @registers[index].name == name }
+  claim every _, found in @fields {
+    found.0 < @states.size and @states[found.0].fields.list.has(found.1)
+  }
 
 pub fn Parser.new(device: Device) -> Parser {
   claim result.is_for(device)
@@ -62,7 +73,12 @@ pub fn Parser.new(device: Device) -> Parser {
   var indexes = Map<Text, Size>()
   for index, register in device.layout.registers { indexes[register.name] = index }
   states = device.states.map(state => State { behavior: state.behavior, fields: state.fields })
-  Parser { registers: device.layout.registers, states, indexes }
+  var fields = Map<Text, (Size, Field)>()
+  for index, state in states {
+    for field in state.fields.list { fields[field.name] = (index, field) }
+  }
+
+  Parser { registers: device.layout.registers, states, indexes, fields }
 }
 
 // Its copies of the registers, their behaviors and their fields agree with the device.
@@ -77,6 +93,8 @@ pub spec fn Command.suits(self, device: Device) -> Bool {
     :read(span, expected) => if expected is some(value) { value.size == span.size() } else { true }
     :write(span, value) => value.size == span.size()
     :set(register, word) => device.can_set(register, word)
+    :set_field(register, field, value) =>
+      device.has_field(register, field) and value <= field.bits.largest()
     :push(register, entries) => device.can_push(register, entries)
     :show(registers) => every register in registers { register < device.states.size }
     :reset | :help | :quit => true
@@ -117,6 +135,10 @@ fn Parser.parse_operands(self, verb: Verb, operands: [Str]) -> Command? {
     }
     :set => {
       [name, value] = operands else return none
+      if @fields.get(name) is some((register, field)) {
+        return :set_field(register, field, parse_field_value(value, field))
+      }
+
       index = @index_of(name)
       if @states[index].behavior is :fifo { fail Mistake { message: "{name} is a FIFO: use push" } }
       word = parse_word(value, @registers[index])
@@ -133,7 +155,7 @@ fn Parser.parse_operands(self, verb: Verb, operands: [Str]) -> Command? {
       :push(index, operands[1..].map(value => parse_word(value, @registers[index])))
     }
     :show if operands.is_empty() => :show(List.filled_by(@registers.size, index => index))
-    :show => :show(operands.map(name => @index_of(name)))
+    :show => :show(operands.map(name => @fields.get(name)?.0 else @index_of(name)))
     :reset | :help | :quit if not operands.is_empty() => none
     :reset => :reset
     :help => :help
@@ -163,5 +185,7 @@ fn Parser.parse_address(self, word: Str) -> Offset {
 fn Parser.index_of(self, name: Str) -> Size {
   claim if succeeds { result < @registers.size and @registers[result].name == name }
 
-  @indexes.get(name) else fail Mistake { message: "no register is named '{name}'" }
+  if @indexes.get(name) is some(index) { return index }
+  if not @fields.has(name) { fail Mistake { message: "no register is named '{name}'" } }
+  fail Mistake { message: "{name} is a field: use read, set or show, with no width or offset" }
 }

@@ -2,6 +2,7 @@
 import ./behavior {
   Effect, State, is_read_once, is_same_kind, reports_read, reports_write, writes_byte,
 }
+import ./fields { Field }
 import ./lanes { Lanes }
 import ./layout { Layout, Piece, Register }
 import ./span { Offset, Span }
@@ -148,6 +149,14 @@ pub fn Device.set(edit self, index: Size, word: u64) {
   @states[index].word = word
 }
 
+// Changes one field from the device's side, so its behavior doesn't apply.
+pub fn Device.set_field(edit self, index: Size, field: Field, value: u64) {
+  proved require @has_field(index, field) and value <= field.bits.largest()
+  claim is_after_set_field(old self, self, index, field, value)
+
+  @set(index, field.bits.with_value(@states[index].word, value))
+}
+
 // Adds an entry to a FIFO from the device's side.
 pub fn Device.push(edit self, index: Size, entry: u64) {
   require index < @states.size
@@ -176,6 +185,10 @@ pub spec fn Device.can_set(self, index: Size, word: u64) -> Bool {
     and @states[index].behavior is not :fifo
     and @layout.registers[index].fits(word)
     and word & @states[index].reserved() == 0
+}
+
+pub spec fn Device.has_field(self, index: Size, field: Field) -> Bool {
+  index < @states.size and @states[index].fields.list.has(field)
 }
 
 pub spec fn Device.can_push(self, index: Size, entries: [u64]) -> Bool {
@@ -224,6 +237,24 @@ pub spec fn is_after_write(before: Device, after: Device, access: Span, value: V
 // The register has the word, whatever its behavior.
 pub spec fn is_after_set(before: Device, after: Device, index: Size, word: u64) -> Bool {
   changes_only(before, after, index) and after.states[index].word == word
+}
+
+// The field has the value, and the register's other bits are unchanged.
+pub spec fn is_after_set_field(
+  before: Device,
+  after: Device,
+  index: Size,
+  field: Field,
+  value: u64,
+) -> Bool {
+  changes_only(before, after, index) and every k in 0..64 {
+    has_bit(after.states[index].word, k)
+      == if field.bits.has(k) {
+        has_bit(value, k - field.bits.low)
+      } else {
+        has_bit(before.states[index].word, k)
+      }
+  }
 }
 
 // The FIFO has the entries behind those that it had, in order.

@@ -351,3 +351,52 @@ test "a map that sets a reserved bit is refused" with scenarios {
     }
   )
 }
+
+test "a read-modify-write wipes a pending flag" with scenarios {
+  input = "read CSR\nwrite CSR 0x0105\nset CSR.DONE 1\nwrite CSR 1 0x0b\nwrite CSR 0x820b\n"
+  stdout = """
+    read 2 bytes at 0x0000
+      0x0000-0x0001  CSR  bytes 0-1  ->  lanes 0-1  0x010b
+      value 0x010b
+    write 2 bytes at 0x0000
+      0x0000-0x0001  CSR  bytes 0-1  <-  lanes 0-1  0x0105  was 0x010b, now 0x0005
+        CSR.MODE 3:1 rw 0x5 -> 0x2
+        CSR.DONE 8 w1c 0x1 -> 0x0
+      value 0x0105
+    0x0000-0x0001  CSR  fields  0x0105
+        CSR.EN 0 rw 0x1
+        CSR.MODE 3:1 rw 0x2
+        CSR.DONE 8 w1c 0x1
+        CSR.BUSY 9 ro 0x0
+    write 1 byte at 0x0000
+      0x0000  CSR  byte 0  <-  lane 0  0x..0b  was 0x0105, now 0x010b
+        CSR.MODE 3:1 rw 0x2 -> 0x5
+      value 0x0b
+    write 2 bytes at 0x0000
+      0x0000-0x0001  CSR  bytes 0-1  <-  lanes 0-1  0x820b  was 0x010b, now 0x010b, reserved 0x8000 ignored
+      value 0x820b
+
+    """
+
+  with_tool(() => expect run_with_map(csr_map, input) == CommandResult { stdout })
+}
+
+test "a replay stops at a value that's too wide for its field" with scenarios {
+  input = "set CSR.MODE 7\nset CSR.MODE 8\nshow\n"
+  stdout = """
+    0x0000-0x0001  CSR  fields  0x010f
+        CSR.EN 0 rw 0x1
+        CSR.MODE 3:1 rw 0x7
+        CSR.DONE 8 w1c 0x1
+        CSR.BUSY 9 ro 0x0
+
+    """
+
+  with_tool(
+    () => expect run_with_map(csr_map, input) == CommandResult {
+      exit_code: 2,
+      stdout,
+      stderr: "mmio: standard input:2: 8 doesn't fit in 3 bits\n",
+    }
+  )
+}

@@ -1,7 +1,8 @@
 // Runs commands against a device, one line at a time.
 import ./command { Command, Parser, help }
 import ./device {
-  Device, is_after_push, is_after_read, is_after_set, is_after_write, reads_as_one_number,
+  Device, is_after_push, is_after_read, is_after_set, is_after_set_field, is_after_write,
+  reads_as_one_number,
 }
 import ./report
 import ./span { Span }
@@ -84,6 +85,10 @@ fn Session.apply(edit self, command: Command) -> Text {
       @device.set(register, word)
       report.registers(@device, [register])
     }
+    :set_field(register, field, value) => {
+      @device.set_field(register, field, value)
+      report.registers(@device, [register])
+    }
     :push(register, entries) => {
       for entry in entries { @device.push(register, entry) }
       report.pushed(@device, register, entries.size)
@@ -121,6 +126,8 @@ spec fn is_after(command: Command, before: Session, after: Session) -> Bool {
       :read(span, _) => is_after_read(before.device, after.device, span)
       :write(span, value) => is_after_write(before.device, after.device, span, value)
       :set(register, word) => is_after_set(before.device, after.device, register, word)
+      :set_field(register, field, value) =>
+        is_after_set_field(before.device, after.device, register, field, value)
       :push(register, entries) => is_after_push(before.device, after.device, register, entries)
       :reset => identical(after.device, before.at_reset)
       :show(_) | :help | :quit => identical(after.device, before.device)

@@ -115,3 +115,57 @@ test "a fields register with no fields is all reserved" {
   expect session.run("set A 0x10") fails Mistake { message: "that sets A's reserved bits 0x0010" }
   expect register_map.parse(["A 0 2 fields 1"]) fails _
 }
+
+fn with_fields() -> Session {
+  Session.new(register_map.parse([
+    "S 0 2 fields 0x3185",
+    ".ON 0 rw",
+    ".PARITY 2 rc",
+    ".ERRORS 9:6 rc",
+    ".KEY 13:12 wo",
+  ]))
+}
+
+// Also expects that the line changed nothing.
+fn field_refusal(line: Str) -> Text {
+  var session = with_fields()
+  _ = session.run(line) catch e {
+    expect session.device == with_fields().device
+    return e.message
+  }
+
+  "accepted"
+}
+
+test "set changes one field alone, whatever its behavior, until a reset" {
+  behavior = each("rw", "ro", "wo", "rc", "w1c", "w1s")
+  map: List<Text> = ["A 0 2 fields 0xf3cf", ".LO 3:0 rw", ".MID 11:4 {behavior}", ".HI 15:12 ro"]
+  var session = Session.new(register_map.parse(map))
+  at_start = session.run("show")
+  output = session.run("set A.MID 0xa5")
+  expect output.starts_with("0x0000-0x0001  A  fields  0xfa5f\n")
+  expect output == session.run(each("show A", "show A.LO"))
+  _ = session.run("reset")
+  expect session.run("show") == at_start
+}
+
+test "a field is refused where only a register will do" {
+  line = each(
+    "write S.ON 1",
+    "w S.ON 1 1",
+    "write S.ON+0 1 1",
+    "push S.ON 1",
+    "read S.ON 2",
+    "read S.ON+0 1",
+  )
+  expect field_refusal(line) == "S.ON is a field: use read, set or show, with no width or offset"
+  expect field_refusal("set S.OFF 1") == "no register is named 'S.OFF'"
+  expect field_refusal(each("set S.ON+0 1", "set S.ON 1 1", "show S.ON+0", "read S.ON+0"))
+    != "accepted"
+}
+
+test "a value that's too wide for its field is refused" {
+  expect field_refusal("set S.ON 2") == "2 doesn't fit in 1 bit"
+  value = each("16", "0x1_0000_0000_0000_0000")
+  expect field_refusal("set S.ERRORS {value}") == "{value} doesn't fit in 4 bits"
+}

@@ -1,6 +1,7 @@
 // The lines, words and numbers that register maps and commands are both written in.
 import big { Nat }
 import ./bits { Bit, Bits }
+import ./fields { Field }
 import ./layout { Register }
 import ./span { Offset, Span }
 import ./value { Value }
@@ -54,6 +55,14 @@ pub fn parse_word(word: Str, register: Register) -> u64 {
   claim if succeeds { register.fits(result) }
 
   parse_value(word, register.span.size()).extract(0, register.lanes())
+}
+
+// Reads a value for a field, counted from its lowest bit.
+pub fn parse_field_value(word: Str, field: Field) -> u64 {
+  claim if succeeds { result <= field.bits.largest() }
+
+  if parse_number(word).to_u64() is some(value) and value <= field.bits.largest() { return value }
+  fail Mistake { message: "{word} doesn't fit in {field.bits.count().with_noun("bit", "bits")}" }
 }
 
 // Reads one bit of a register, or HIGH:LOW.
