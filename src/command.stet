@@ -15,6 +15,7 @@ import ./value { Value }
 // A register is given by its index.
 pub type Command =
   | read(Span, expected: Value?)
+  | read_field(register: Size, Field, expected: u64?)
   | write(Span, Value)
   | set(register: Size, word: u64)
   | set_field(register: Size, Field, value: u64)
@@ -91,6 +92,7 @@ pub spec fn Parser.is_for(self, device: Device) -> Bool {
 pub spec fn Command.suits(self, device: Device) -> Bool {
   match self {
     :read(span, expected) => if expected is some(value) { value.size == span.size() } else { true }
+    :read_field(register, field, _) => device.has_field(register, field)
     :write(span, value) => value.size == span.size()
     :set(register, word) => device.can_set(register, word)
     :set_field(register, field, value) =>
@@ -123,10 +125,9 @@ fn Parser.parse_operands(self, verb: Verb, operands: [Str]) -> Command? {
 
   match verb {
     :read => {
-      at = operands.find("=") else return :read(try @parse_span(operands), none)
+      at = operands.find("=") else return @parse_read(operands, none)
       [_, expected] = operands[at..] else return none
-      span = try @parse_span(operands[..at])
-      :read(span, parse_value(expected, span.size()))
+      @parse_read(operands[..at], expected)
     }
     :write => {
       value = try operands.last()
@@ -161,6 +162,15 @@ fn Parser.parse_operands(self, verb: Verb, operands: [Str]) -> Command? {
     :help => :help
     :quit => :quit
   }
+}
+
+fn Parser.parse_read(self, place: [Str], expected: Str?) -> Command? {
+  if place is [name] and @fields.get(name) is some((register, field)) {
+    return :read_field(register, field, expected.map(word => parse_field_value(word, field)))
+  }
+
+  span = try @parse_span(place)
+  :read(span, expected.map(word => parse_value(word, span.size())))
 }
 
 // Only a register's bare name can do without a width.

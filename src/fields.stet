@@ -7,6 +7,9 @@ pub type FieldBehavior = Behavior where it is :rw | :ro | :wo | :rc | :w1c | :w1
 // `name` is the full name, such as CSR.DONE.
 pub data Field { name: Text, bits: Bits, behavior: FieldBehavior }
 
+// Compares this field alone, whatever the word's other bits are.
+pub fn Field.has_value(self, word: u64, value: u64) -> Bool { @bits.value_in(word) == value }
+
 pub type Fields { pub readonly list: List<Field> = [] }
   // The lowest field is first, and no two share a bit.
   claim every j in 0..@list.size {

@@ -8,10 +8,9 @@ import screen_io
 import system
 import ./device { Device }
 import ./register_map
-import ./session { Session, counts_mismatches }
+import ./session { Session, a_comparison_failed, counts_mismatches }
 import ./shell { complain }
 import ./syntax { Mistake, lines_of }
-import ./value { Value }
 
 // Only a command reaches the registers, so completion or a report can't fire a side effect.
 claim never uses Device.read except [Session.run]
@@ -63,7 +62,7 @@ fn replay(edit session: Session, take reader: io.Reader) {
 
 fn run(options: Options) -> u8 {
   claim if succeeds {
-    result == if Value.is_same_number returned false { 1 } else { 0 }
+    result == if a_comparison_failed() { 1 } else { 0 }
   }
 
   var session = load(options.map.path())
@@ -77,7 +76,7 @@ fn run(options: Options) -> u8 {
   }
 
   // Stating this here makes the proof much quicker.
-  prove (session.mismatches != 0) == (Value.is_same_number returned false)
+  prove (session.mismatches != 0) == a_comparison_failed()
   if session.mismatches == 0 { return 0 }
   complain("{session.mismatches.with_noun("read", "reads")} didn't give the expected value")
   1
@@ -85,7 +84,7 @@ fn run(options: Options) -> u8 {
 
 fn main() -> u8 {
   // A run that had a mismatch never looks like a success.
-  claim if result == 0 { Value.is_same_number never returned false }
+  claim if result == 0 { not a_comparison_failed() }
 
   // Unless output was lost, the exit code is the run's own, or 2 if that failed.
   claim cli.read never returned _ or run called

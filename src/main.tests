@@ -400,3 +400,70 @@ test "a replay stops at a value that's too wide for its field" with scenarios {
     }
   )
 }
+
+test "a write crosses fields, and a wo field reads as zeros" with scenarios {
+  map = "RX 0x06 1 fifo 0x41 0x42\nCFG 0x08 4 fields 0x10ab0\n  .DIV 11:4 rw\n  .START 17:16 w1s\n  .KEY 31:24 wo\n"
+  input =
+    "write 6 3 0x5fffff\nwrite CFG+2 3 0x77c302\nread CFG\nread CFG.KEY = 0\nshow CFG.KEY RX\n"
+  stdout = """
+    write 3 bytes at 0x0006
+      0x0006  RX          byte 0  <-  lane 0  0xff        read-only, write ignored
+      0x0007  (unmapped)          <-  lane 1              write ignored
+      0x0008  CFG         byte 0  <-  lane 2  0x......5f  was 0x00010ab0, now 0x00010a50, reserved 0x0000000f ignored
+        CFG.DIV 11:4 rw 0xab -> 0xa5
+      value 0x5fffff
+    write 3 bytes at 0x000a
+      0x000a-0x000b  CFG         bytes 2-3  <-  lanes 0-1  0xc302....  was 0x00010a50, now 0xc3030a50
+        CFG.START 17:16 w1s 0x1 -> 0x3
+        CFG.KEY 31:24 wo 0x0 -> 0xc3
+      0x000c         (unmapped)             <-  lane 2                 write ignored
+      value 0x77c302
+    read 4 bytes at 0x0008
+      0x0008-0x000b  CFG  bytes 0-3  ->  lanes 0-3  0x00030a50
+      value 0x00030a50
+    read 4 bytes at 0x0008
+      0x0008-0x000b  CFG  bytes 0-3  ->  lanes 0-3  0x00030a50
+      value 0x00030a50
+      field CFG.KEY 0x0
+    0x0008-0x000b  CFG  fields  0xc3030a50
+        CFG.DIV 11:4 rw 0xa5
+        CFG.START 17:16 w1s 0x3
+        CFG.KEY 31:24 wo 0xc3
+    0x0006         RX   fifo    [0x41 0x42]
+
+    """
+
+  with_tool(() => expect run_with_map(map, input) == CommandResult { stdout })
+}
+
+test "a field's mismatch makes the exit code 1" with scenarios {
+  map = "STAT 0x04 2 fields 0x985\n  .READY 0 ro\n  .PARITY 2 rc\n  .ERRORS 9:6 rc\n  .IRQ 11 w1c\nT 0x10 8 fields 0x8000000000000001\n  .COUNT 63:0 rc\n"
+  input = "read STAT.READY = 1\nr STAT.ERRORS = 6\nread T.COUNT\n"
+  stdout = """
+    read 2 bytes at 0x0004
+      0x0004-0x0005  STAT  bytes 0-1  ->  lanes 0-1  0x0985  cleared
+        STAT.PARITY 2 rc 0x1 -> 0x0
+        STAT.ERRORS 9:6 rc 0x6 -> 0x0
+      value 0x0985
+      field STAT.READY 0x1
+    read 2 bytes at 0x0004
+      0x0004-0x0005  STAT  bytes 0-1  ->  lanes 0-1  0x0801  cleared
+      value 0x0801
+      field STAT.ERRORS 0x0
+      MISMATCH: expected 0x6
+    read 8 bytes at 0x0010
+      0x0010-0x0017  T  bytes 0-7  ->  lanes 0-7  0x8000000000000001  cleared
+        T.COUNT 63:0 rc 0x8000000000000001 -> 0x0
+      value 0x8000000000000001
+      field T.COUNT 0x8000000000000001
+
+    """
+
+  with_tool(
+    () => expect run_with_map(map, input) == CommandResult {
+      exit_code: 1,
+      stdout,
+      stderr: "mmio: 1 read didn't give the expected value\n",
+    }
+  )
+}

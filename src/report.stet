@@ -59,7 +59,7 @@ fn field_line(field: Field, contents: Str) -> Text {
   "    {field.name} {position} {field.behavior.name} {contents}\n"
 }
 
-fn field_hex(value: u64) -> Text { "0x{value.hex(1)}" }
+pub fn field_hex(value: u64) -> Text { "0x{value.hex(1)}" }
 
 fn piece_row(direction: Direction, whole: Span, step: Step, layout: Layout) -> List<Text> {
   proved require lies_in(step.piece, whole, layout)

@@ -4,6 +4,7 @@ import ./device {
   Device, is_after_push, is_after_read, is_after_set, is_after_set_field, is_after_write,
   reads_as_one_number,
 }
+import ./fields { Field }
 import ./report
 import ./span { Span }
 import ./value { Value }
@@ -42,9 +43,12 @@ pub fn Session.run(edit self, line: Str) -> Text {
   // A read reaches the device once, as it was typed, and its outcome is what's reported. Showing or
   // checking a read never reads again, which would fire its side effects twice.
   claim Device.read.calls.size <= 1
-  claim if parser.parse(line) returns some(:read(_, _)) { Device.read called }
-  claim before Device.read(_, access) {
-    parser.parse(line) returns some(:read(span, _)) and access == span
+  claim if parser.parse(line) returns some(:read(_, _) | :read_field(_, _, _)) {
+    Device.read called
+  }
+
+  claim before Device.read(device, access) {
+    parser.parse(line) returns some(command) and is_read_of(command, device, access)
   }
 
   claim every Device.read(_, access) returned outcome {
@@ -77,6 +81,7 @@ fn Session.apply(edit self, command: Command) -> Text {
 
   match command {
     :read(span, expected) => @read(span, expected)
+    :read_field(register, field, expected) => @read_field(register, field, expected)
     :write(span, value) => {
       outcome = @device.write(span, value)
       report.access(:write, span, outcome, @device)
@@ -118,12 +123,40 @@ fn Session.read(edit self, span: Span, expected: Value?) -> Text {
   text
 }
 
+// Reads the field's whole register, as a driver has to.
+fn Session.read_field(edit self, index: Size, field: Field, expected: u64?) -> Text {
+  proved require index < @device.states.size
+
+  span = @device.layout.registers[index].span
+  outcome = @device.read(span)
+  word = outcome.value.extract(0, @device.layout.registers[index].lanes())
+  var text = report.access(:read, span, outcome, @device)
+  text.add("  field {field.name} {report.field_hex(field.bits.value_in(word))}\n")
+  if expected is some(value) and not field.has_value(word, value) {
+    @mismatches += 1
+    text.add("  MISMATCH: expected {report.field_hex(value)}\n")
+  }
+
+  text
+}
+
+// The command asks for a read of just these bytes.
+spec fn is_read_of(command: Command, device: Device, access: Span) -> Bool {
+  match command {
+    :read(span, _) => access == span
+    :read_field(register, _, _) => device.layout.registers.get(register)?.span == access
+    else => false
+  }
+}
+
 // The command, and nothing else, happened to the session.
 spec fn is_after(command: Command, before: Session, after: Session) -> Bool {
   after.mismatches == before.mismatches + (if is_mismatch(command, before.device) { 1 } else { 0 })
     and after.has_quit == (before.has_quit or command is :quit)
     and match command {
       :read(span, _) => is_after_read(before.device, after.device, span)
+      :read_field(register, _, _) => before.device.layout.registers.get(register) is some(whole)
+        and is_after_read(before.device, after.device, whole.span)
       :write(span, value) => is_after_write(before.device, after.device, span, value)
       :set(register, word) => is_after_set(before.device, after.device, register, word)
       :set_field(register, field, value) =>
@@ -135,12 +168,22 @@ spec fn is_after(command: Command, before: Session, after: Session) -> Bool {
 }
 
 spec fn is_mismatch(command: Command, device: Device) -> Bool {
-  command is :read(span, some(expected)) and not device.reads_as(span, expected)
+  match command {
+    :read(span, some(expected)) => not device.reads_as(span, expected)
+    :read_field(register, field, some(expected)) => device.states.get(register) is some(state)
+      and field.bits.value_in(state.readable_word()) != expected
+    else => false
+  }
+}
+
+// Some read wasn't what its line expected.
+pub spec fn a_comparison_failed() -> Bool {
+  Value.is_same_number returned false or Field.has_value returned false
 }
 
 // The count has gone up if a comparison failed, and otherwise it's the same.
 pub spec fn counts_mismatches(before: Session, after: Session) -> Bool {
-  if Value.is_same_number returned false {
+  if a_comparison_failed() {
     after.mismatches > before.mismatches
   } else {
     after.mismatches == before.mismatches

@@ -165,7 +165,21 @@ test "a field is refused where only a register will do" {
 }
 
 test "a value that's too wide for its field is refused" {
-  expect field_refusal("set S.ON 2") == "2 doesn't fit in 1 bit"
+  expect field_refusal(each("set S.ON 2", "read S.ON = 2")) == "2 doesn't fit in 1 bit"
   value = each("16", "0x1_0000_0000_0000_0000")
-  expect field_refusal("set S.ERRORS {value}") == "{value} doesn't fit in 4 bits"
+  expect field_refusal(each("set S.ERRORS {value}", "read S.ERRORS = {value}"))
+    == "{value} doesn't fit in 4 bits"
+}
+
+test "reading a field is a read of its register, and then says what the driver got" {
+  (name, got) = each(("S.ON", "0x1"), ("S.ERRORS", "0x6"), ("S.KEY", "0x0"))
+  var whole = with_fields(), session = with_fields()
+  expect session.run("read {name} = {got}") == whole.run("read S") + "  field {name} {got}\n"
+  expect session.device == whole.device and session.mismatches == 0
+}
+
+test "a field is compared with what was read, and not with what's stored" {
+  var session = with_fields()
+  expect session.run("read S.KEY = 3").ends_with("  field S.KEY 0x0\n  MISMATCH: expected 0x3\n")
+  expect session.mismatches == 1
 }
