@@ -52,6 +52,7 @@ fn Verb.usage(self) -> Text {
 pub fn help() -> Text {
   unicode.format_table(Verb.all.map(verb => [verb.usage(), "{verb.purpose}"]), [])
     + "WHERE is an address, NAME or NAME+OFFSET. WIDTH is in bytes, and a bare NAME needs none.\n"
+    + "read, set and show also take a field's full name, such as CSR.DONE, with no width or offset.\n"
     + "Numbers look like 26, 0x1a or 0b11010. Lane 0 is the lowest address and the lowest byte.\n"
 }
 

@@ -21,7 +21,9 @@ fn choices_after(device: Device, words: [Str]) -> List<Text> {
   verb = Verb.parse(first) else return []
   var names = List<Text>()
   for index, register in device.layout.registers {
-    if takes_name(verb, words.size, device.states[index].behavior) { names.push(register.name) }
+    state = device.states[index]
+    if takes_name(verb, words.size, state.behavior) { names.push(register.name) }
+    if takes_field(verb, words.size) { names.append(state.fields.list.map(field => field.name)) }
   }
 
   names
@@ -35,4 +37,10 @@ table takes_name(verb: Verb, position: Int, behavior: Behavior) -> Bool {
   :set            | 1 | :fifo => false
   :set            | 1 | _     => true
   _               | _ | _     => false
+}
+
+table takes_field(verb: Verb, position: Int) -> Bool {
+  :show         | _ => true
+  :read or :set | 1 => true
+  _             | _ => false
 }

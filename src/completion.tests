@@ -19,4 +19,13 @@ test "names are offered where the command takes one" {
   expect offered(each("read RX ", "read 0x", "reset ", "# ", "read é")) == []
 }
 
+test "fields are offered just where they're allowed" {
+  device = register_map.parse(["CSR 0 2 fields", ".DONE 8 w1c", ".EN 0 rw", "RX 2 1 fifo"])
+  allowed = each("read", "r", "set", "show", "show RX")
+  expect complete(device, "{allowed} c").candidates == ["CSR", "CSR.EN", "CSR.DONE"]
+  expect complete(device, "{allowed} csr.d").candidates == ["CSR.DONE"]
+  expect complete(device, "{each("write", "w", "push", "read RX", "set CSR")} CSR.").candidates
+    == []
+}
+
 test "any text can be completed" (before_cursor: Text) { _ = offered(before_cursor) }

@@ -467,3 +467,10 @@ test "a field's mismatch makes the exit code 1" with scenarios {
     }
   )
 }
+
+test "Tab completes a field's name" with scenarios {
+  with_tool(() => {
+    scenarios.write_file("dev.map", csr_map)
+    press(start_prompt("dev.map"), "read csr.d\t\r", "field CSR.DONE 0x1")
+  })
+}

@@ -104,6 +104,7 @@ test "the other commands say what's wrong too" {
 test "help lists the commands" {
   var session = sample()
   expect session.run("help").starts_with("read WHERE [WIDTH] [= VALUE]  read as the driver")
+  expect session.run("help").contains("a field's full name")
 }
 
 test "a fields register with no fields is all reserved" {
