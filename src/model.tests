@@ -1,16 +1,22 @@
 // Compares a session, from the text that goes in to the text that comes out, with a model that
-// works one byte at a time. The model shares no code with the program.
+// works one byte at a time, and one bit at a time in fields. The model shares no code with the
+// program.
 import ./register_map
 import ./session { Session }
 
-type Kind = rw | ro | wo | rc | w1c | w1s | fifo
+type Kind = rw | ro | wo | rc | w1c | w1s | fifo | fields
+type FieldKind = Kind where it is not :fifo | :fields
+type BitCount = Int where 1 <= it <= 64
 type Gap = Int where 0 <= it <= 2
 type Width = Int where 1 <= it <= 8
 type AccessWidth = Int where 1 <= it <= 40
 type Skip = Int where 0 <= it <= 12
 
-// A register that begins `gap` bytes after the one before it.
-type Plan { gap: Gap, width: Width, kind: Kind, seed: u8 }
+// A field that begins `gap` bits after the one before it, and is cut short at its register's end.
+type FieldPlan { gap: Gap, count: BitCount, kind: FieldKind }
+
+// A register that begins `gap` bytes after the one before it. If it has `fields`, that's its kind.
+type Plan { gap: Gap, width: Width, kind: Kind, seed: u8, fields: List<FieldPlan>? }
 
 // A value for any width. Some of its highest bytes may be zeros.
 type Data { seed: u8, zeros: u8 }
@@ -29,6 +35,10 @@ type Step =
   | write(Place, Data)
   | write_too_wide(Place)
   | set(pick: u8, Data)
+  | set_allowed_bits(pick: u8, Data)
+  | read_field(pick: u8, Expectation?)
+  | set_field(pick: u8, Data)
+  | show_field(pick: u8)
   | push(pick: u8, Data, more: List<Data>)
   | reset
 
@@ -43,8 +53,17 @@ table Region | middle: i128 {
   top        | 0x1_0000_0000_0000_0000
 }
 
+type ModeledField { name: Text, low: Int, count: Int, kind: Kind }
+
 // Only a FIFO has more or fewer entries than one.
-type Modeled { name: Text, start: i128, width: Int, kind: Kind, entries: List<List<u8>> }
+type Modeled {
+  name: Text,
+  start: i128,
+  width: Int,
+  kind: Kind,
+  entries: List<List<u8>>,
+  fields: List<ModeledField>,
+}
 
 // Accesses begin at the `extent` addresses from `base` on.
 type Model {
@@ -95,33 +114,102 @@ fn typed_value_text(bytes: [u8]) -> Text {
 // Returns the lines with single spaces, since the model doesn't line up columns.
 fn squeezed(text: Str) -> List<Text> { text.lines().map(line => line.words().list().join(" ")) }
 
+fn bit_at(bytes: [u8], bit: Int) -> Bool { (bytes[bit / 8] >> (bit % 8)) & 1 == 1 }
+
+fn put_bit(edit bytes: List<u8>, bit: Int, is_set: Bool) {
+  if bit_at(bytes, bit) != is_set { bytes[bit / 8] ^= u8(1) << (bit % 8) }
+}
+
+fn planned_fields(plan: Plan) -> List<ModeledField> {
+  var fields = List<ModeledField>(), end = 0
+  for index, field in plan.fields else [] {
+    low = end + field.gap
+    end = min(low + field.count, 8 * plan.width)
+    if low >= end { break }
+    fields.push(ModeledField { name: ".F{index}", low, count: end - low, kind: field.kind })
+  }
+
+  fields
+}
+
+fn ModeledField.value(self, bytes: [u8]) -> i128 {
+  var value: i128 = 0
+  for bit in reverse @low..@low + @count {
+    value = 2 * value + if bit_at(bytes, bit) { 1 } else { 0 }
+  }
+
+  value
+}
+
+fn ModeledField.text(self) -> Text {
+  "{@name} {if @count == 1 { "" } else { "{@low + @count - 1}:" }}{@low} {@kind.name}"
+}
+
+fn short_hex(value: i128) -> Text { "0x{u64(value).to_radix(16)}" }
+
+// Returns none for a reserved bit.
+fn Modeled.kind_of(self, bit: Int) -> Kind? {
+  if @kind is not :fields { return @kind }
+  @fields.first_where(field => field.low <= bit < field.low + field.count)?.kind
+}
+
+fn Modeled.without_reserved(self, bytes: [u8]) -> List<u8> {
+  var kept = copy bytes
+  for bit in 0..8 * @width {
+    if @kind_of(bit) is none { put_bit(edit kept, bit, false) }
+  }
+
+  kept
+}
+
 fn Model.new(region: Region, plans: [Plan]) -> Model {
   extent = max(plans.sum(plan => plan.gap + plan.width), 1)
   base = min(max(region.middle - extent / 2, 0), address_count - extent)
   var registers = List<Modeled>(), end = base
   for index, plan in plans {
-    count = if plan.kind is :fifo { Int(plan.seed) % 4 } else { 1 }
-    entries = List.filled_by(count, i => pattern(Int(plan.seed) + i, plan.width))
+    kind = if plan.fields is none { plan.kind } else { Kind.fields }
+    count = if kind is :fifo { Int(plan.seed) % 4 } else { 1 }
     start = end + plan.gap
-    registers.push(Modeled { name: "R{index}", start, width: plan.width, kind: plan.kind, entries })
+    fields = planned_fields(plan)
+    empty = Modeled { name: "R{index}", start, width: plan.width, kind, entries: [], fields }
+    entries =
+      List.filled_by(count, i => empty.without_reserved(pattern(Int(plan.seed) + i, plan.width)))
+    registers.push(Modeled { ..empty, entries })
     end = start + plan.width
   }
 
   Model { base, extent, at_reset: registers, registers }
 }
 
-// The registers are listed out of order.
+// The registers and their fields are listed out of order.
 fn Model.map_lines(self) -> List<Text> {
-  @registers
-    .sorted_by(r => r.start % 7)
-    .map(r => "{r.name} {r.start} {r.width} {r.kind.name} {r.contents()}")
+  var lines = List<Text>()
+  for r in @registers.sorted_by(listed => listed.start % 7) {
+    lines.push("{r.name} {r.start} {r.width} {r.kind.name} {r.contents()}")
+    for field in r.fields.sorted_by(listed => listed.low % 5) { lines.push(field.text()) }
+  }
+
+  lines
 }
 
 fn Modeled.contents(self) -> Text { @entries.map(entry => hex(entry)).join(" ") }
 
 fn Modeled.row(self) -> Text {
   contents = if @kind is :fifo { "[{@contents()}]" } else { @contents() }
-  "{addresses_text(@start, @width)} {@name} {@kind.name} {contents}"
+  lines = @fields.map(field => "\n{@name}{field.text()} {short_hex(field.value(@entries[0]))}")
+  "{addresses_text(@start, @width)} {@name} {@kind.name} {contents}{lines.join("")}"
+}
+
+fn Modeled.changes_since(self, before: [u8]) -> Text {
+  var text = ""
+  for field in @fields {
+    (was, now) = (field.value(before), field.value(@entries[0]))
+    if was != now {
+      text.add("\n{@name}{field.text()} {short_hex(was)} -> {short_hex(now)}")
+    }
+  }
+
+  text
 }
 
 fn Model.listing(self) -> Text {
@@ -135,6 +223,7 @@ fn Modeled.in_place(self, first: Int, bytes: [u8]) -> Text {
 
 // Returns the bytes, and what happened.
 fn Modeled.read(edit self, first: Int, count: Int) -> (List<u8>, Text) {
+  if @kind is :fields { return @read_fields(first, count) }
   zeros = List.filled(count, u8(0))
   if @kind is :wo { return (zeros, "write-only, reads as zeros") }
   if @entries.is_empty() { return (zeros, "FIFO is empty, reads as zeros") }
@@ -152,8 +241,47 @@ fn Modeled.read(edit self, first: Int, count: Int) -> (List<u8>, Text) {
   (bytes, "popped, {@entries.size} left{loss}")
 }
 
+fn Modeled.read_fields(edit self, first: Int, count: Int) -> (List<u8>, Text) {
+  before = copy @entries[0]
+  var bytes = List.filled(count, u8(0)), lost = List.filled(@width, u8(0))
+  for bit in 0..8 * @width {
+    kind = @kind_of(bit) else continue
+    if kind is :wo or not bit_at(before, bit) { continue }
+    if first <= bit / 8 < first + count {
+      put_bit(edit bytes, bit - 8 * first, true)
+    } else if kind is :rc {
+      put_bit(edit lost, bit, true)
+    }
+
+    if kind is :rc { put_bit(edit @entries[0], bit, false) }
+  }
+
+  if not @fields.any(field => field.kind is :rc) { return (bytes, "") }
+  loss = if lost.all(byte => byte == 0) { "" } else { ", lost {hex(lost)} unread" }
+  (bytes, "cleared{loss}{@changes_since(before)}")
+}
+
+fn Modeled.write_fields(edit self, first: Int, bytes: [u8]) -> Text {
+  before = copy @entries[0]
+  var ignored = List.filled(@width, u8(0))
+  for bit in 8 * first..8 * (first + bytes.size) {
+    is_one = bit_at(bytes, bit - 8 * first)
+    match @kind_of(bit) {
+      none => put_bit(edit ignored, bit, is_one)
+      some(:rw | :wo) => put_bit(edit @entries[0], bit, is_one)
+      some(:w1c) if is_one => put_bit(edit @entries[0], bit, false)
+      some(:w1s) if is_one => put_bit(edit @entries[0], bit, true)
+      else => {}
+    }
+  }
+
+  note = if ignored.all(byte => byte == 0) { "" } else { ", reserved {hex(ignored)} ignored" }
+  "was {hex(before)}, now {@contents()}{note}{@changes_since(before)}"
+}
+
 // Returns what happened.
 fn Modeled.write(edit self, first: Int, bytes: [u8]) -> Text {
+  if @kind is :fields { return @write_fields(first, bytes) }
   if @kind is :ro | :rc | :fifo { return "read-only, write ignored" }
   before = @contents()
   for i, byte in bytes {
@@ -297,7 +425,41 @@ fn Model.read_turn(edit self, target: Target, expectation: Expectation?) -> Turn
   }
 }
 
-// Returns none if the step needs a register, and the map has none.
+// Chooses among all the map's fields, and also returns its register's index.
+fn Model.field(self, pick: u8) -> (Int, ModeledField)? {
+  var fields = List<(Int, ModeledField)>()
+  for index, register in @registers {
+    for field in register.fields { fields.push((index, field)) }
+  }
+
+  if fields.is_empty() { none } else { fields[Int(pick) % fields.size] }
+}
+
+fn Model.read_field_turn(edit self, pick: u8, expectation: Expectation?) -> Turn? {
+  (index, field) = try @field(pick)
+  name = @registers[index].name + field.name
+  if expectation is some(:too_wide) {
+    return Turn { line: "read {name} = {i128(1) << field.count}", output: none }
+  }
+
+  (bytes, report) = @read(@registers[index].start, @registers[index].width)
+  got = field.value(bytes)
+  output = "{report}field {name} {short_hex(got)}\n"
+  if expectation is none { return Turn { line: "read {name}", output } }
+  some(:wrong(bit)) = expectation else return Turn { line: "read {name} = {got}", output }
+  wrong = got ^ (i128(1) << (Int(bit) % field.count))
+  @mismatches += 1
+  Turn { line: "read {name} = {wrong}", output: "{output}MISMATCH: expected {short_hex(wrong)}" }
+}
+
+fn Modeled.set_turn(edit self, bytes: [u8]) -> Turn {
+  line = "set {@name} {hex(bytes)}"
+  if @kind is :fifo or @without_reserved(bytes) != bytes { return Turn { line, output: none } }
+  @entries[0] = bytes
+  Turn { line, output: @row() }
+}
+
+// Returns none if the step needs a register or a field, and the map has none.
 fn Model.turn(edit self, step: Step) -> Turn? {
   match step {
     :read(place, expectation) => @read_turn(try @target(place), expectation)
@@ -313,10 +475,26 @@ fn Model.turn(edit self, step: Step) -> Turn? {
     }
     :set(pick, word) => {
       edit register = @registers[try @index_of(pick)]
-      line = "set {register.name} {hex(word.bytes(register.width))}"
-      if register.kind is :fifo { return Turn { line, output: none } }
-      register.entries[0] = word.bytes(register.width)
-      Turn { line, output: register.row() }
+      register.set_turn(word.bytes(register.width))
+    }
+    :set_allowed_bits(pick, word) => {
+      edit register = @registers[try @index_of(pick)]
+      register.set_turn(register.without_reserved(word.bytes(register.width)))
+    }
+    :read_field(pick, expectation) => @read_field_turn(pick, expectation)
+    :set_field(pick, word) => {
+      (index, field) = try @field(pick)
+      edit register = @registers[index]
+      bytes = word.bytes(register.width)
+      for bit in field.low..field.low + field.count {
+        put_bit(edit register.entries[0], bit, bit_at(bytes, bit))
+      }
+
+      Turn { line: "set {register.name}{field.name} {field.value(bytes)}", output: register.row() }
+    }
+    :show_field(pick) => {
+      (index, field) = try @field(pick)
+      Turn { line: "show {@registers[index].name}{field.name}", output: @registers[index].row() }
     }
     :push(pick, first, more) => {
       edit register = @registers[try @index_of(pick)]
@@ -353,14 +531,20 @@ test "a session matches the model" (region: Region, plans: List<Plan>, steps: Li
 const vocabulary: List<Text> = [
   "read", "write", "set", "push", "show", "=", "A", "F", "A+1", "F+", "+", "0", "1", "9", "0x", "é",
   "0xffffffffffffffff", "0x10000000000000000", "0x10000000000000001", "F+0x10000000000000000", "#",
+  "S", "S.X", "S.X+1", "63:0", "64", "0:1", ":",
 ]
 
 test "no line makes it panic" (verb: u8, operands: List<u8>, noise: Text) {
   line =
     ([verb % 5] + operands.first_items(4)).map(n => vocabulary[Int(n) % vocabulary.size]).join(" ")
-  var session = Session.new(register_map.parse(["A 1 8 rw", "F 9 1 fifo 1"]))
+  var session =
+    Session.new(register_map.parse(["A 1 8 rw", "F 9 1 fifo 1", "S 10 8 fields", ".X 63:1 rc"]))
   for text in [line, noise, line + noise, "A {line.cut(' ').1 else noise} rw"] {
     _ = session.run(text) catch _ { "" }
     _ = register_map.parse([text]) catch _ { continue }
+  }
+
+  for text in [".{noise}", ".X {noise} rw", ".X {line.cut(' ').1 else noise} rw"] {
+    _ = register_map.parse(["S 0 8 fields", text]) catch _ { continue }
   }
 }
