@@ -512,7 +512,7 @@ fn Model.turn(edit self, step: Step) -> Turn? {
   }
 }
 
-test "a session matches the model" (region: Region, plans: List<Plan>, steps: List<Step>) {
+fn compare_session(region: Region, plans: [Plan], steps: [Step]) {
   var model = Model.new(region, plans)
   var session = Session.new(register_map.parse(model.map_lines()))
   for step in steps {
@@ -526,6 +526,32 @@ test "a session matches the model" (region: Region, plans: List<Plan>, steps: Li
     expect squeezed(session.run("show")) == squeezed(model.listing())
     expect session.mismatches == model.mismatches
   }
+}
+
+test "a session matches the model" (region: Region, plans: List<Plan>, steps: List<Step>) {
+  compare_session(region, plans, steps)
+}
+
+// Generated maps seldom have fields in a register's high bytes, so these are filled to the top.
+test "a long session on many fields matches the model" (
+  seed: u8,
+  kinds: [FieldKind; 32],
+  steps: [Step; 30],
+) {
+  fields = List.filled_by(kinds.size, i => FieldPlan {
+    gap: i % 3,
+    count: 1 + (Int(seed) + 5 * i) % 7,
+    kind: kinds[i],
+  })
+
+  compare_session(
+    :bottom,
+    [
+      Plan { gap: 0, width: 8, kind: :fields, seed, fields },
+      Plan { gap: 0, width: 3, kind: :fields, seed, fields: fields.reversed() },
+    ],
+    steps,
+  )
 }
 
 const vocabulary: List<Text> = [
