@@ -66,6 +66,13 @@ pub fn State.fire_read(edit self, lanes: Lanes) -> Effect {
 
   claim accounts_for(result, old @word & ~@word, (old self).peek() & lanes.mask())
 
+  // In a `fields` register, the rc fields become zero, and no other field's bit changes.
+  claim every field in @fields.list {
+    @behavior is not :fields or every k in field.bits.low..=field.bits.high {
+      has_bit(@word, k) == (has_bit(old @word, k) and field.behavior is not :rc)
+    }
+  }
+
   lost = @peek() & ~lanes.mask()
   match @behavior {
     :rw | :ro | :w1c | :w1s => :plain_read
@@ -80,6 +87,9 @@ pub fn State.fire_read(edit self, lanes: Lanes) -> Effect {
       if to_clear == 0 { return :plain_read }
       before = @word
       @word &= ~to_clear
+      prove to_clear & @fields.mask_of(:wo) == 0
+      prove lost & to_clear == lanes.merge(before & ~@word, 0)
+      prove is_all_but(lost & to_clear, before & ~@word, lanes)
       :cleared_fields(before, @word, lost & to_clear)
     }
   }

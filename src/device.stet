@@ -3,8 +3,8 @@ import ./behavior {
   Effect, State, is_read_once, is_same_kind, reports_read, reports_write, writes_byte,
 }
 import ./fields { Field }
-import ./lanes { Lanes }
-import ./layout { Layout, Piece, Register }
+import ./lanes { Lanes, same_bytes_are_equal }
+import ./layout { Layout, Piece, Register, fits_by_bits }
 import ./span { Offset, Span }
 import ./value { Value, are_same_number }
 
@@ -126,6 +126,7 @@ pub fn Device.write(edit self, access: Span, value: Value) -> Outcome {
 
     lanes = lanes_within(@layout.registers[index], piece.span)
     word = value.extract(piece.span.start - access.start, lanes)
+    proof same_bytes_are_equal(lanes.merge(0, word), word)
     prove identical(@states[index], (old @states)[index])
     prove every earlier in steps { earlier.piece.register != index }
     step = Step { piece, word, effect: @states[index].write(lanes, word) }
@@ -151,10 +152,14 @@ pub fn Device.set(edit self, index: Size, word: u64) {
 
 // Changes one field from the device's side, so its behavior doesn't apply.
 pub fn Device.set_field(edit self, index: Size, field: Field, value: u64) {
+  require index < @states.size
   proved require @has_field(index, field) and value <= field.bits.largest()
   claim is_after_set_field(old self, self, index, field, value)
 
-  @set(index, field.bits.with_value(@states[index].word, value))
+  word = field.bits.with_value(@states[index].word, value)
+  proof fits_by_bits(@layout.registers[index], @states[index].word)
+  proof fits_by_bits(@layout.registers[index], word)
+  @set(index, word)
 }
 
 // Adds an entry to a FIFO from the device's side.
@@ -212,6 +217,32 @@ pub spec fn Device.reads_as(self, access: Span, value: Value) -> Bool {
 pub proof fn reads_as_one_number(device: Device, access: Span, actual: Value, other: Value) {
   require device.reads_as(access, actual)
   claim device.reads_as(access, other) == are_same_number(other, actual)
+}
+
+// A read of just one register's bytes gives its readable word.
+pub proof fn reads_as_its_word(device: Device, index: Size, value: Value, word: u64) {
+  require index < device.states.size
+
+  spec register = device.layout.registers[index]
+
+  require device.reads_as(register.span, value)
+  require every k in 0..8 {
+    byte_of(word, k) == if k < value.size { value.byte(k) } else { 0 }
+  }
+
+  claim word == device.states[index].readable_word()
+
+  readable = device.states[index].readable_word()
+  prove register.fits(readable)
+  prove has_bytes_of(value, register.span, register, readable)
+  prove every k in 0..8 {
+    address = register.span.start + k
+    if register.span.has(address) {
+      value.byte(address - register.span.start) == byte_of(readable, address - register.span.start)
+    }
+  }
+
+  same_bytes_are_equal(word, readable)
 }
 
 // A register's side effect fired once if the read touched it, and otherwise it was left alone.

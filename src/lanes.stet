@@ -40,6 +40,11 @@ pub fn Lanes.merge(self, kept: u64, incoming: u64) -> u64 {
   (kept & ~@mask()) | (incoming & @mask())
 }
 
+pub proof fn same_bytes_are_equal(a: u64, b: u64) {
+  require every k in 0..8 { byte_of(a, k) == byte_of(b, k) }
+  claim a == b
+}
+
 expect Lanes { start: 0, end: 8 }.mask() == u64.max_value()
 expect Lanes { start: 1, end: 3 }.merge(0x11223344, 0xaabbccdd) == 0x11bbcc44
 expect with_byte(0x11223344, 2, 0xaa) == 0x11aa3344

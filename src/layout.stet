@@ -14,6 +14,11 @@ pub spec fn Register.fits(self, word: u64) -> Bool {
   every k in 0..8 { @span.start + k < @span.end or byte_of(word, k) == 0 }
 }
 
+pub proof fn fits_by_bits(register: Register, word: u64) {
+  claim register.fits(word)
+    == every k in 0..64 { k < 8 * register.lanes().end or not has_bit(word, k) }
+}
+
 pub spec fn Register.has_bits(self, bits: Bits) -> Bool {
   bits.high < 8 * (@span.end - @span.start)
 }

@@ -2,7 +2,7 @@
 import ./command { Command, Parser, help }
 import ./device {
   Device, is_after_push, is_after_read, is_after_set, is_after_set_field, is_after_write,
-  reads_as_one_number,
+  reads_as_one_number, reads_as_its_word,
 }
 import ./fields { Field }
 import ./report
@@ -126,10 +126,12 @@ fn Session.read(edit self, span: Span, expected: Value?) -> Text {
 // Reads the field's whole register, as a driver has to.
 fn Session.read_field(edit self, index: Size, field: Field, expected: u64?) -> Text {
   proved require index < @device.states.size
+  claim is_after(:read_field(index, field, expected), old self, self)
 
   span = @device.layout.registers[index].span
   outcome = @device.read(span)
   word = outcome.value.extract(0, @device.layout.registers[index].lanes())
+  proof reads_as_its_word(old @device, index, outcome.value, word)
   var text = report.access(:read, span, outcome, @device)
   text.add("  field {field.name} {report.field_hex(field.bits.value_in(word))}\n")
   if expected is some(value) and not field.has_value(word, value) {
