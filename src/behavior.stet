@@ -39,6 +39,10 @@ pub data State {
 
 // Returns a word with ones in the reserved bits. Only a `fields` register has any.
 pub fn State.reserved(self) -> u64 {
+  claim every k in 0..64 {
+    has_bit(result, k) == (@behavior is :fields and @fields.reserves(k))
+  }
+
   if @behavior is :fields { @fields.reserved() } else { 0 }
 }
 
@@ -89,7 +93,6 @@ pub fn State.fire_read(edit self, lanes: Lanes) -> Effect {
       @word &= ~to_clear
       prove to_clear & @fields.mask_of(:wo) == 0
       prove lost & to_clear == lanes.merge(before & ~@word, 0)
-      prove is_all_but(lost & to_clear, before & ~@word, lanes)
       :cleared_fields(before, @word, lost & to_clear)
     }
   }

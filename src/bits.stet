@@ -9,7 +9,11 @@ pub fn Bits.count(self) -> Int { @high - @low + 1 }
 
 pub spec fn Bits.has(self, bit: Int) -> Bool { @low <= bit <= @high }
 
-pub fn Bits.touches(self, other: Bits) -> Bool { @low <= other.high and other.low <= @high }
+pub fn Bits.touches(self, other: Bits) -> Bool {
+  claim result == (max(@low, other.low) <= min(@high, other.high))
+
+  @low <= other.high and other.low <= @high
+}
 
 // Returns the largest value that these bits can hold.
 pub fn Bits.largest(self) -> u64 {

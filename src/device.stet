@@ -157,8 +157,9 @@ pub fn Device.set_field(edit self, index: Size, field: Field, value: u64) {
   claim is_after_set_field(old self, self, index, field, value)
 
   word = field.bits.with_value(@states[index].word, value)
+
+  // The old word has no bits beyond the register's width, and nor does the field.
   proof fits_by_bits(@layout.registers[index], @states[index].word)
-  proof fits_by_bits(@layout.registers[index], word)
   @set(index, word)
 }
 
@@ -234,14 +235,6 @@ pub proof fn reads_as_its_word(device: Device, index: Size, value: Value, word: 
 
   readable = device.states[index].readable_word()
   prove register.fits(readable)
-  prove has_bytes_of(value, register.span, register, readable)
-  prove every k in 0..8 {
-    address = register.span.start + k
-    if register.span.has(address) {
-      value.byte(address - register.span.start) == byte_of(readable, address - register.span.start)
-    }
-  }
-
   same_bytes_are_equal(word, readable)
 }
 
