@@ -4,6 +4,8 @@ import server/scenarios { CommandResult, HostProcess, becomes_true, run_command,
 
 const uart_map: [u8] = embed "../examples/uart.map"
 const driver_trace: [u8] = embed "../examples/driver.trace"
+const dma_map: [u8] = embed "../examples/dma.map"
+const wiped_flag_trace: [u8] = embed "../examples/wiped_flag.trace"
 
 const read_of_rx = """
   read 2 bytes at 0x0008
@@ -472,5 +474,29 @@ test "Tab completes a field's name" with scenarios {
   with_tool(() => {
     scenarios.write_file("dev.map", csr_map)
     press(start_prompt("dev.map"), "read csr.d\t\r", "field CSR.DONE 0x1")
+  })
+}
+
+test "the README's example shows the wiped flag" with scenarios {
+  stdout = """
+    read 2 bytes at 0x0000
+      0x0000-0x0001  CSR  bytes 0-1  ->  lanes 0-1  0x010b
+      value 0x010b
+    write 2 bytes at 0x0000
+      0x0000-0x0001  CSR  bytes 0-1  <-  lanes 0-1  0x0105  was 0x010b, now 0x0005
+        CSR.MODE 3:1 rw 0x5 -> 0x2
+        CSR.DONE 8 w1c 0x1 -> 0x0
+      value 0x0105
+    read 2 bytes at 0x0000
+      0x0000-0x0001  CSR  bytes 0-1  ->  lanes 0-1  0x0005
+      value 0x0005
+      field CSR.DONE 0x0
+
+    """
+
+  with_tool(() => {
+    scenarios.write_file("dma.map", dma_map)
+    scenarios.write_file("wiped_flag.trace", wiped_flag_trace)
+    expect run_command("dma.map wiped_flag.trace") == CommandResult { stdout }
   })
 }

@@ -42,3 +42,15 @@ for ending in 'read RX = 1' 'oops' 'quit'; do
   expect_same "$code" 101
   expect_same "$(grep -c '^mmio: some output was lost: ' out)" 1
 done
+
+# 5,000 registers of 64 one-bit fields, listed backward. A read of everything clears each field once.
+awk 'BEGIN {
+  for (i = 4999; i >= 0; i--) {
+    print "R" i, i * 8, 8, "fields 0xffffffffffffffff"
+    for (bit = 63; bit >= 0; bit--) print ".F" bit, bit, "rc"
+  }
+}' > fields.map
+printf 'read 0 0x10000000000000000\nset R4999.F63 1\nread R4999.F63 = 1\nshow\n' |
+  "$PROGRAM" fields.map > out
+expect_same "$(grep -c ' rc 0x1 -> 0x0$' out)" 320001
+expect_same "$(tail -n 1 out)" '    R4999.F63 63 rc 0x0'
