@@ -512,18 +512,29 @@ fn Model.turn(edit self, step: Step) -> Turn? {
   }
 }
 
+// With -q, a line only prints if it's a `show`, or a read that mismatches.
+fn Turn.quieted(self) -> Turn {
+  output = @output else return self
+  if @line.starts_with("show") or output.contains("MISMATCH") { return self }
+  Turn { line: @line, output: "" }
+}
+
 fn compare_session(region: Region, plans: [Plan], steps: [Step]) {
-  var model = Model.new(region, plans)
+  for is_quiet in [false, true] { compare_steps(Model.new(region, plans), steps, is_quiet) }
+}
+
+fn compare_steps(take model: Model, steps: [Step], is_quiet: Bool) {
   var session = Session.new(register_map.parse(model.map_lines()))
   for step in steps {
-    turn = model.turn(step) else continue
+    var turn = model.turn(step) else continue
+    if is_quiet { turn = turn.quieted() }
     if turn.output is some(output) {
-      expect squeezed(session.run(turn.line)) == squeezed(output)
+      expect squeezed(session.run(turn.line, is_quiet)) == squeezed(output)
     } else {
-      expect session.run(turn.line) fails _
+      expect session.run(turn.line, is_quiet) fails _
     }
 
-    expect squeezed(session.run("show")) == squeezed(model.listing())
+    expect squeezed(session.run("show", is_quiet)) == squeezed(model.listing())
     expect session.mismatches == model.mismatches
   }
 }

@@ -27,8 +27,8 @@ pub fn Session.new(take device: Device) -> Session {
   Session { parser: Parser.new(device), at_reset: device, device }
 }
 
-// Returns the lines to print.
-pub fn Session.run(edit self, line: Str) -> Text {
+// Returns the lines to print. If it's quiet, only a mismatch, `show` and `help` have any.
+pub fn Session.run(edit self, line: Str, is_quiet: Bool = false) -> Text {
   spec parser = old @parser
 
   // A line does just what its command says, and is only refused if it can't be parsed.
@@ -52,7 +52,10 @@ pub fn Session.run(edit self, line: Str) -> Text {
   }
 
   claim every Device.read(_, access) returned outcome {
-    succeeds and result.starts_with(report.access(:read, access, outcome, @device))
+    succeeds
+      and if not is_quiet or @mismatches > old @mismatches {
+        result.starts_with(report.access(:read, access, outcome, @device))
+      }
   }
 
   // The same goes for a write.
@@ -65,43 +68,43 @@ pub fn Session.run(edit self, line: Str) -> Text {
   }
 
   claim every Device.write(_, access, _) returned outcome {
-    succeeds and result == report.access(:write, access, outcome, @device)
+    succeeds and if not is_quiet { result == report.access(:write, access, outcome, @device) }
   }
 
   claim counts_mismatches(old self, self)
 
   command = @parser.parse(line) else return ""
-  @apply(command)
+  @apply(command, is_quiet)
 }
 
-fn Session.apply(edit self, command: Command) -> Text {
+fn Session.apply(edit self, command: Command, is_quiet: Bool) -> Text {
   proved require command.suits(@device)
   claim if command is :show(_) | :help { identical(self, old self) }
   claim is_after(command, old self, self)
 
   match command {
-    :read(span, expected) => @read(span, expected)
-    :read_field(register, field, expected) => @read_field(register, field, expected)
+    :read(span, expected) => @read(span, expected, is_quiet)
+    :read_field(register, field, expected) => @read_field(register, field, expected, is_quiet)
     :write(span, value) => {
       outcome = @device.write(span, value)
-      report.access(:write, span, outcome, @device)
+      if is_quiet { "" } else { report.access(:write, span, outcome, @device) }
     }
     :set(register, word) => {
       @device.set(register, word)
-      report.registers(@device, [register])
+      if is_quiet { "" } else { report.registers(@device, [register]) }
     }
     :set_field(register, field, value) => {
       @device.set_field(register, field, value)
-      report.registers(@device, [register])
+      if is_quiet { "" } else { report.registers(@device, [register]) }
     }
     :push(register, entries) => {
       for entry in entries { @device.push(register, entry) }
-      report.pushed(@device, register, entries.size)
+      if is_quiet { "" } else { report.pushed(@device, register, entries.size) }
     }
     :show(registers) => report.registers(@device, registers)
     :reset => {
       @device = @at_reset
-      "every register is back as the map has it\n"
+      if is_quiet { "" } else { "every register is back as the map has it\n" }
     }
     :help => help()
     :quit => {
@@ -111,11 +114,14 @@ fn Session.apply(edit self, command: Command) -> Text {
   }
 }
 
-fn Session.read(edit self, span: Span, expected: Value?) -> Text {
+fn Session.read(edit self, span: Span, expected: Value?, is_quiet: Bool) -> Text {
   outcome = @device.read(span)
   proof if expected is some(value) { reads_as_one_number(old @device, span, outcome.value, value) }
+  differs = expected is some(value) and not value.is_same_number(outcome.value)
+  if is_quiet and not differs { return "" }
+
   var text = report.access(:read, span, outcome, @device)
-  if expected is some(value) and not value.is_same_number(outcome.value) {
+  if differs and expected is some(value) {
     @mismatches += 1
     text.add("  MISMATCH: expected {value.hex()}\n")
   }
@@ -124,7 +130,13 @@ fn Session.read(edit self, span: Span, expected: Value?) -> Text {
 }
 
 // Reads the field's whole register, as a driver has to.
-fn Session.read_field(edit self, index: Size, field: Field, expected: u64?) -> Text {
+fn Session.read_field(
+  edit self,
+  index: Size,
+  field: Field,
+  expected: u64?,
+  is_quiet: Bool,
+) -> Text {
   proved require index < @device.states.size
   claim is_after(:read_field(index, field, expected), old self, self)
 
@@ -132,9 +144,12 @@ fn Session.read_field(edit self, index: Size, field: Field, expected: u64?) -> T
   outcome = @device.read(span)
   word = outcome.value.extract(0, @device.layout.registers[index].lanes())
   proof reads_as_its_word(old @device, index, outcome.value, word)
+  differs = expected is some(value) and not field.has_value(word, value)
+  if is_quiet and not differs { return "" }
+
   var text = report.access(:read, span, outcome, @device)
   text.add("  field {field.name} {report.field_hex(field.bits.value_in(word))}\n")
-  if expected is some(value) and not field.has_value(word, value) {
+  if differs and expected is some(value) {
     @mismatches += 1
     text.add("  MISMATCH: expected {report.field_hex(value)}\n")
   }

@@ -184,3 +184,25 @@ test "a field is compared with what was read, and not with what's stored" {
   expect session.run("read S.KEY = 3").ends_with("  field S.KEY 0x0\n  MISMATCH: expected 0x3\n")
   expect session.mismatches == 1
 }
+
+test "a quiet line does all its work, and prints nothing" {
+  var usual = sample(), quiet = sample()
+  for line in ["write CTRL+1 1 7", "read RX", "r RX = 0x4344", "push RX 1", "set CTRL 5", "reset"] {
+    expect usual.run(line) != "" and quiet.run(line, is_quiet: true) == ""
+    expect quiet.device == usual.device
+  }
+}
+
+test "so does a quiet line that names a field" {
+  line = each("read S.ON", "read S.ERRORS = 6", "set S.KEY 1")
+  var usual = with_fields(), quiet = with_fields()
+  expect usual.run(line) != "" and quiet.run(line, is_quiet: true) == ""
+  expect quiet.device == usual.device and quiet.device != with_fields().device
+}
+
+test "a mismatch, show and help are printed in full, even if they're quiet" {
+  line = each("read S = 1", "read S.ERRORS = 5", "show", "show S.ON", "help")
+  var usual = with_fields(), quiet = with_fields()
+  expect quiet.run(line, is_quiet: true) == usual.run(line)
+  expect quiet.device == usual.device and quiet.mismatches == usual.mismatches
+}
