@@ -1,4 +1,4 @@
-// mmio MAP [TRACE] [-i]
+// mmio MAP [TRACE] [-i] [-q]
 must be proved
 must only panic explicitly
 
@@ -21,10 +21,11 @@ data Options {
   map: cli.File,      // the register map
   trace: cli.File?,   // commands to replay, in place of standard input
   interactive: Bool,  // go on to the prompt after the trace
+  quiet: Bool,        // in a replay, print only mismatches (with their line numbers), show and help
 }
 
 Options is cli.Cli {
-  map as "MAP", trace as "TRACE", interactive as "-i --interactive"
+  map as "MAP", trace as "TRACE", interactive as "-i --interactive", quiet as "-q --quiet"
 }
 
 // A line of a map or a trace that was refused.
@@ -43,7 +44,7 @@ fn load(path: Path) -> Session {
 }
 
 // Stops at a bad line, since the rest would run against a device in the wrong state.
-fn replay(edit session: Session, take reader: io.Reader) {
+fn replay(edit session: Session, take reader: io.Reader, is_quiet: Bool) {
   claim counts_mismatches(old session, session)
 
   var line_number = 0
@@ -51,13 +52,27 @@ fn replay(edit session: Session, take reader: io.Reader) {
     for line in lines_of(bytes.utf8_lossy()) {
       if session.has_quit { return }
       line_number += 1
-      output = session.run(line) catch Mistake { message } {
-        fail BadLine { file: reader.name, line_number, message }
-      }
-
-      Stdout.write(output)
+      replay_line(edit session, line, reader.name, line_number, is_quiet)
     }
   }
+}
+
+fn replay_line(edit session: Session, line: Str, file: Str, line_number: Int, is_quiet: Bool) {
+  earlier_mismatches = session.mismatches
+  output = session.run(line, is_quiet) catch Mistake { message } {
+    fail BadLine { file, line_number, message }
+  }
+
+  if is_quiet and session.mismatches > earlier_mismatches {
+    Stdout.write(with_origin(file, line_number, output))
+  } else {
+    Stdout.write(output)
+  }
+}
+
+// The name's control characters are escaped, so that a terminal won't act on them.
+fn with_origin(file: Str, line_number: Int, output: Str) -> Text {
+  "{system.unquoted_line(file)}:{line_number}: {output}"
 }
 
 fn run(options: Options) -> u8 {
@@ -66,12 +81,12 @@ fn run(options: Options) -> u8 {
   }
 
   var session = load(options.map.path())
-  if options.trace is some(trace) { replay(edit session, io.reader(trace.path())) }
+  if options.trace is some(trace) { replay(edit session, io.reader(trace.path()), options.quiet) }
   if (options.trace is none or options.interactive) and not session.has_quit {
     if Terminal.is_terminal(:input) {
       shell.interact(edit session)
     } else {
-      replay(edit session, io.stdin())
+      replay(edit session, io.stdin(), options.quiet)
     }
   }
 

@@ -500,3 +500,191 @@ test "the README's example shows the wiped flag" with scenarios {
     expect run_command("dma.map wiped_flag.trace") == CommandResult { stdout }
   })
 }
+
+const mixed_map = """
+  CSR 0x00 2 fields 0x10b
+    .EN 0 rw
+    .MODE 3:1 rw
+    .DONE 8 w1c
+    .ERR 9 rc
+  CTRL 0x02 2 rw 0x1122
+  EVENTS 0x04 2 rc 0x8001
+  RX 0x06 1 fifo 0x41 0x42
+
+  """
+
+fn run_mixed(arguments: Str, trace: Str = "", input: Str = "") -> CommandResult {
+  scenarios.write_file("dev.map", mixed_map)
+  scenarios.write_file("driver.trace", trace)
+  run_command(arguments, input: input)
+}
+
+test "-q prints nothing for a trace that goes as expected" with scenarios {
+  trace = "write CTRL+1 1 0xab\nread CTRL = 0xab22\nread EVENTS\npush RX 0x43\nset CSR.MODE 2\nread CSR.MODE = 2\nreset\nr RX = 0x41\n"
+  with_tool(() => expect run_mixed("dev.map driver.trace -q", trace) == CommandResult {})
+}
+
+test "-q prints each mismatch in full, with its line's number" with scenarios {
+  trace = "# start up\nread EVENTS = 0x8001\n\nread EVENTS = 0x8001\nwrite CTRL 0xbeef\nread 3 4 = 0x420000be\nread RX = 0x42\n"
+  stdout = """
+    driver.trace:4: read 2 bytes at 0x0004
+      0x0004-0x0005  EVENTS  bytes 0-1  ->  lanes 0-1  0x0000  cleared
+      value 0x0000
+      MISMATCH: expected 0x8001
+    driver.trace:6: read 4 bytes at 0x0003
+      0x0003         CTRL    byte 1     ->  lane 0     0xbe..
+      0x0004-0x0005  EVENTS  bytes 0-1  ->  lanes 1-2  0x0000  cleared
+      0x0006         RX      byte 0     ->  lane 3     0x41    popped, 1 left
+      value 0x410000be
+      MISMATCH: expected 0x420000be
+
+    """
+
+  stderr = "mmio: 2 reads didn't give the expected value\n"
+  with_tool(
+    () => expect run_mixed("-q dev.map driver.trace", trace)
+      == CommandResult { exit_code: 1, stdout, stderr }
+  )
+}
+
+test "--quiet prints a field's mismatch from standard input" with scenarios {
+  input = "write CSR 0x0105\nset CSR.ERR 1\nread CSR.DONE = 1\nread CSR.ERR = 0\n"
+  stdout = """
+    standard input:3: read 2 bytes at 0x0000
+      0x0000-0x0001  CSR  bytes 0-1  ->  lanes 0-1  0x0205  cleared
+        CSR.ERR 9 rc 0x1 -> 0x0
+      value 0x0205
+      field CSR.DONE 0x0
+      MISMATCH: expected 0x1
+
+    """
+
+  stderr = "mmio: 1 read didn't give the expected value\n"
+  with_tool(
+    () => expect run_mixed("dev.map --quiet", input: input)
+      == CommandResult { exit_code: 1, stdout, stderr }
+  )
+}
+
+test "-q prints what show asks for" with scenarios {
+  input = "read EVENTS+0 3\npush RX 0x43\nw 1 2 0x7701\nshow\nreset\nshow RX\n"
+  stdout = """
+    0x0000-0x0001  CSR     fields  0x000b
+        CSR.EN 0 rw 0x1
+        CSR.MODE 3:1 rw 0x5
+        CSR.DONE 8 w1c 0x0
+        CSR.ERR 9 rc 0x0
+    0x0002-0x0003  CTRL    rw      0x1177
+    0x0004-0x0005  EVENTS  rc      0x0000
+    0x0006         RX      fifo    [0x42 0x43]
+    0x0006  RX  fifo  [0x41 0x42]
+
+    """
+
+  with_tool(() => expect run_mixed("dev.map -q", input: input) == CommandResult { stdout })
+}
+
+test "-q stops at a bad line, and numbers it as it does a mismatch" with scenarios {
+  trace = "read RX\r\n\r\nread RX = 0x41\r\nwrite CTRL 0x10000\r\nshow\r\n"
+  stdout = """
+    driver.trace:3: read 1 byte at 0x0006
+      0x0006  RX  byte 0  ->  lane 0  0x42  popped, 0 left
+      value 0x42
+      MISMATCH: expected 0x41
+
+    """
+
+  stderr = "mmio: driver.trace:4: 0x10000 doesn't fit in 2 bytes\n"
+  with_tool(
+    () => expect run_mixed("dev.map driver.trace -q", trace)
+      == CommandResult { exit_code: 2, stdout, stderr }
+  )
+}
+
+test "with -q and -i, standard input has its own line numbers" with scenarios {
+  trace = "write CTRL 5\nread RX\nread CTRL = 6\n"
+  input = "read CTRL = 5\nread RX = 0x41\nquit\nread CTRL = 7\n"
+  stdout = """
+    driver.trace:3: read 2 bytes at 0x0002
+      0x0002-0x0003  CTRL  bytes 0-1  ->  lanes 0-1  0x0005
+      value 0x0005
+      MISMATCH: expected 0x0006
+    standard input:2: read 1 byte at 0x0006
+      0x0006  RX  byte 0  ->  lane 0  0x42  popped, 0 left
+      value 0x42
+      MISMATCH: expected 0x41
+
+    """
+
+  stderr = "mmio: 2 reads didn't give the expected value\n"
+  with_tool(
+    () => expect run_mixed("dev.map driver.trace -q -i", trace, input)
+      == CommandResult { exit_code: 1, stdout, stderr }
+  )
+}
+
+test "without -q, a mismatch has nothing in front" with scenarios {
+  trace = "write CTRL 5\nread CTRL = 6\n"
+  stdout = """
+    write 2 bytes at 0x0002
+      0x0002-0x0003  CTRL  bytes 0-1  <-  lanes 0-1  0x0005  was 0x1122, now 0x0005
+      value 0x0005
+    read 2 bytes at 0x0002
+      0x0002-0x0003  CTRL  bytes 0-1  ->  lanes 0-1  0x0005
+      value 0x0005
+      MISMATCH: expected 0x0006
+
+    """
+
+  stderr = "mmio: 1 read didn't give the expected value\n"
+  with_tool(
+    () => expect run_mixed("dev.map driver.trace", trace)
+      == CommandResult { exit_code: 1, stdout, stderr }
+  )
+}
+
+test "-q counts blank lines and comments, however they end" (tails: [Tail; 4]) with scenarios {
+  trace = joined(["", "read RX = 1", "read RX", "", "", "r RX = 2", "quit", "r RX = 3"], tails)
+  with_tool(() => {
+    headings = run_mixed("dev.map driver.trace -q", trace).stdout
+      .lines()
+      .filter(line => not line.starts_with(" "))
+      .join("\n")
+    expect headings
+      == "driver.trace:2: read 1 byte at 0x0006\ndriver.trace:6: read 1 byte at 0x0006"
+  })
+}
+
+test "-q puts nothing in front of show or help, even after a mismatch" with scenarios {
+  input = "read RX = 1\nshow\nhelp\n"
+  with_tool(() => {
+    usual = run_command("uart.map", input: input)
+    expect run_command("uart.map -q", input: input)
+      == CommandResult { ..usual, stdout: "standard input:1: {usual.stdout}" }
+  })
+}
+
+test "-q names the trace as a bad line's error does" with scenarios {
+  (name, shown) = each(("./é.trace", "./é.trace"), ("a\u{1b}[2J.trace", `a\x1b[2J.trace`))
+  with_tool(() => {
+    scenarios.write_file(name, "read RX = 1\noops\n")
+    result = run_command("uart.map {name} -q")
+    expect result.stdout.starts_with("{shown}:1: read ")
+    expect result.stderr.starts_with("mmio: {shown}:2: ")
+  })
+}
+
+test "what's typed or pasted at the prompt is never quiet" with scenarios {
+  with_tool(() => {
+    tool = start_prompt(each("uart.map -q", "uart.map driver.trace -q -i"))
+    expect not screen(tool).contains("value")
+    press(tool, "read ID\r", "value 0x0123456789abcdef")
+    press(tool, "\u{1b}[200~reset\nread RX = 1\u{1b}[201~\r", "MISMATCH: expected 0x0001")
+    expect screen(tool).contains("every register is back")
+    expect screen(tool).contains("\nread 2 bytes at 0x0008")
+  })
+}
+
+test "--help lists -q" with scenarios {
+  with_tool(() => expect run_command("--help").stdout.contains("-q, --quiet"))
+}
