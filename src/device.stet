@@ -172,6 +172,13 @@ pub fn Device.push(edit self, index: Size, entry: u64) {
   @states[index].queue.push_back(entry)
 }
 
+pub fn Device.push_all(edit self, index: Size, entries: [u64]) {
+  proved require @can_push(index, entries)
+  claim is_after_push(old self, self, index, entries)
+
+  for entry in entries { @push(index, entry) }
+}
+
 // It all fits, and no reserved bit is set.
 pub spec fn can_hold(register: Register, state: State) -> Bool {
   has_room_for(register, state) and state.word & state.reserved() == 0

@@ -47,6 +47,10 @@ fn load(path: Path) -> Session {
 fn replay(edit session: Session, take reader: io.Reader, is_quiet: Bool) {
   claim counts_mismatches(old session, session)
 
+  // Every line that's run is numbered, from 1, whatever it holds.
+  claim never uses Session.run except [replay_line]
+  claim before replay_line(_, _, _, number, _) { number == replay_line.calls.size + 1 }
+
   var line_number = 0
   while not session.has_quit and reader.read_line() is some(bytes) {
     for line in lines_of(bytes.utf8_lossy()) {
@@ -58,6 +62,17 @@ fn replay(edit session: Session, take reader: io.Reader, is_quiet: Bool) {
 }
 
 fn replay_line(edit session: Session, line: Str, file: Str, line_number: Int, is_quiet: Bool) {
+  // A quiet mismatch is printed with its line's number, and other output with nothing in front.
+  claim Session.run.calls.size == 1 and Stdout.write.calls.size <= 1
+  claim before Session.run(_, text, quiet) { text == line and quiet == is_quiet }
+  claim after Session.run(_, _, _) returned output {
+    if is_quiet and session.mismatches > old session.mismatches {
+      Stdout.write(with_origin(file, line_number, output)) called
+    } else {
+      Stdout.write(output) called
+    }
+  }
+
   earlier_mismatches = session.mismatches
   output = session.run(line, is_quiet) catch Mistake { message } {
     fail BadLine { file, line_number, message }
@@ -72,6 +87,8 @@ fn replay_line(edit session: Session, line: Str, file: Str, line_number: Int, is
 
 // The name's control characters are escaped, so that a terminal won't act on them.
 fn with_origin(file: Str, line_number: Int, output: Str) -> Text {
+  claim result.ends_with(":{line_number}: {output}")
+
   "{system.unquoted_line(file)}:{line_number}: {output}"
 }
 
@@ -79,6 +96,8 @@ fn run(options: Options) -> u8 {
   claim if succeeds {
     result == if a_comparison_failed() { 1 } else { 0 }
   }
+
+  claim before replay_line(_, _, _, _, is_quiet) { is_quiet == options.quiet }
 
   var session = load(options.map.path())
   if options.trace is some(trace) { replay(edit session, io.reader(trace.path()), options.quiet) }

@@ -73,6 +73,13 @@ pub fn Session.run(edit self, line: Str, is_quiet: Bool = false) -> Text {
 
   claim counts_mismatches(old self, self)
 
+  // A line prints what its command does, and a mismatch is never silent.
+  claim every Session.apply(_, _, quiet) returned output {
+    quiet == is_quiet and succeeds and result == output
+  }
+
+  claim if @mismatches > old @mismatches { succeeds and result.size > 0 }
+
   command = @parser.parse(line) else return ""
   @apply(command, is_quiet)
 }
@@ -98,7 +105,7 @@ fn Session.apply(edit self, command: Command, is_quiet: Bool) -> Text {
       if is_quiet { "" } else { report.registers(@device, [register]) }
     }
     :push(register, entries) => {
-      for entry in entries { @device.push(register, entry) }
+      @device.push_all(register, entries)
       if is_quiet { "" } else { report.pushed(@device, register, entries.size) }
     }
     :show(registers) => report.registers(@device, registers)
@@ -155,6 +162,21 @@ fn Session.read_field(
   }
 
   text
+}
+
+// Only here to be proved. A quiet command has the same effect as any other, and prints either all
+// that it would have printed, or nothing.
+pub fn quiet_only_drops_routine_output(session: Session, command: Command) -> ProofOnly<Bool> {
+  proved require command.suits(session.device)
+  claim result
+
+  var usual = copy session, quiet = copy session
+  usual_output = usual.apply(command, is_quiet: false)
+  quiet_output = quiet.apply(command, is_quiet: true)
+  is_wanted = usual.mismatches > session.mismatches or command is :show(_) | :help
+  prove identical(quiet, usual) by { cases command }
+  prove quiet_output == if is_wanted { usual_output } else { "" } by { cases command }
+  proof_only(identical(quiet, usual) and quiet_output == if is_wanted { usual_output } else { "" })
 }
 
 // The command asks for a read of just these bytes.

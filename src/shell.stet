@@ -14,6 +14,7 @@ const label = "mmio> "
 // Runs typed commands until the user leaves. A mistake is reported, and the prompt comes back.
 pub fn interact(edit session: Session) {
   claim counts_mismatches(old session, session)
+  claim before Session.run(_, _, is_quiet) { not is_quiet }  // The prompt is never quiet.
 
   Console.print("Type help for the commands. Tab completes a register's name.")
 
