@@ -6,6 +6,7 @@ const uart_map: [u8] = embed "../examples/uart.map"
 const driver_trace: [u8] = embed "../examples/driver.trace"
 const dma_map: [u8] = embed "../examples/dma.map"
 const wiped_flag_trace: [u8] = embed "../examples/wiped_flag.trace"
+const missed_event_trace: [u8] = embed "../examples/missed_event.trace"
 
 const read_of_rx = """
   read 2 bytes at 0x0008
@@ -687,4 +688,22 @@ test "what's typed or pasted at the prompt is never quiet" with scenarios {
 
 test "--help lists -q" with scenarios {
   with_tool(() => expect run_command("--help").stdout.contains("-q, --quiet"))
+}
+
+test "the README's quiet example shows the missed event" with scenarios {
+  stdout = """
+    examples/missed_event.trace:5: read 2 bytes at 0x0004
+      0x0004-0x0005  EVENTS  bytes 0-1  ->  lanes 0-1  0x0000  cleared
+      value 0x0000
+      MISMATCH: expected 0x8000
+    0x0008-0x0009  RX  fifo  [0x4344 0x4546]
+
+    """
+
+  stderr = "mmio: 1 read didn't give the expected value\n"
+  with_tool(() => {
+    scenarios.write_file("examples/missed_event.trace", missed_event_trace)
+    expect run_command("uart.map examples/missed_event.trace -q")
+      == CommandResult { exit_code: 1, stdout, stderr }
+  })
 }

@@ -54,3 +54,20 @@ printf 'read 0 0x10000000000000000\nset R4999.F63 1\nread R4999.F63 = 1\nshow\n'
   "$PROGRAM" fields.map > out
 expect_same "$(grep -c ' rc 0x1 -> 0x0$' out)" 320001
 expect_same "$(tail -n 1 out)" '    R4999.F63 63 rc 0x0'
+
+# Of 500,000 accesses, -q prints just the three that go wrong. Each expects its own line's number.
+echo 'A 0 4 rw' > one.map
+awk 'BEGIN {
+  for (line = 1; line <= 750000; line += 3) {
+    print "# the next pair"
+    print "write A", (line == 1 || line == 300001 || line == 749998) ? 0 : line + 2
+    print "read A =", line + 2
+  }
+}' > quiet.trace
+code=0
+"$PROGRAM" -q one.map quiet.trace > out 2> errors || code=$?
+expect_same "$code" 1
+expect_same "$(grep -c '' out)" 12
+expect_same "$(grep -v '^ ' out)" "$(printf 'quiet.trace:%s: read 4 bytes at 0x0000\n' 3 300003 750000)"
+expect_same "$(grep MISMATCH out)" "$(printf '  MISMATCH: expected 0x%08x\n' 3 300003 750000)"
+expect_same "$(cat errors)" "mmio: 3 reads didn't give the expected value"
