@@ -74,10 +74,12 @@ pub fn Session.run(edit self, line: Str, is_quiet: Bool = false) -> Text {
   claim counts_mismatches(old self, self)
 
   // A line prints what its command does, and a mismatch is never silent.
-  claim every Session.apply(_, _, quiet) returned output {
-    quiet == is_quiet and succeeds and result == output
+  claim if parser.parse(line) returns some(_) { Session.apply called }
+  claim before Session.apply(_, command, quiet) {
+    parser.parse(line) returns some(parsed) and identical(command, parsed) and quiet == is_quiet
   }
 
+  claim every Session.apply(_, _, _) returned output { succeeds and result == output }
   claim if @mismatches > old @mismatches { succeeds and result.size > 0 }
 
   command = @parser.parse(line) else return ""
