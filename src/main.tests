@@ -707,3 +707,118 @@ test "the README's quiet example shows the missed event" with scenarios {
       == CommandResult { exit_code: 1, stdout, stderr }
   })
 }
+
+// RX is two bytes wide, and 0x08 is unmapped.
+const gapped_map = """
+  CSR 0x00 2 fields 0x20b
+    .EN 0 rw
+    .MODE 3:1 rw
+    .DONE 8 w1c
+    .ERR 9 rc
+  CTRL 0x02 2 rw 0x1122
+  EVENTS 0x04 2 rc 0x8001
+  RX 0x06 2 fifo 0x4142 0x43
+  ID 0x09 1 ro 0x5a
+
+  """
+
+fn run_gapped(arguments: Str, trace: Str = "", input: Str = "") -> CommandResult {
+  scenarios.write_file("dev.map", gapped_map)
+  scenarios.write_file("driver.trace", trace)
+  run_command(arguments, input: input)
+}
+
+test "-q prints each access that touches unmapped bytes or loses bits, and exits with 0"
+    with scenarios {
+  trace = "write 0x100 4 0x1\nread 0x100 4\nread EVENTS+0 1\nread RX+0 1\n"
+  stdout = """
+    driver.trace:1: write 4 bytes at 0x0100
+      0x0100-0x0103  (unmapped)    <-  lanes 0-3    write ignored
+      value 0x00000001
+    driver.trace:2: read 4 bytes at 0x0100
+      0x0100-0x0103  (unmapped)    ->  lanes 0-3    reads as all ones
+      value 0xffffffff
+    driver.trace:3: read 1 byte at 0x0004
+      0x0004  EVENTS  byte 0  ->  lane 0  0x..01  cleared, lost 0x8000 unread
+      value 0x01
+    driver.trace:4: read 1 byte at 0x0006
+      0x0006  RX  byte 0  ->  lane 0  0x..42  popped, 1 left, lost 0x4100 unread
+      value 0x42
+
+    """
+
+  with_tool(() => expect run_gapped("dev.map driver.trace -q", trace) == CommandResult { stdout })
+}
+
+test "-q prints a field's lost bits, but not a read of its whole register" with scenarios {
+  input = "# a byte read clears ERR, in the other byte\nread CSR 1 = 0x0b\nread CSR 1\n\nset CSR.ERR 1\nread CSR.EN = 1\nwrite 8 2 0x0101\nshow CSR\n"
+  stdout = """
+    standard input:2: read 1 byte at 0x0000
+      0x0000  CSR  byte 0  ->  lane 0  0x..0b  cleared, lost 0x0200 unread
+        CSR.ERR 9 rc 0x1 -> 0x0
+      value 0x0b
+    standard input:7: write 2 bytes at 0x0008
+      0x0008  (unmapped)          <-  lane 0        write ignored
+      0x0009  ID          byte 0  <-  lane 1  0x01  read-only, write ignored
+      value 0x0101
+    0x0000-0x0001  CSR  fields  0x000b
+        CSR.EN 0 rw 0x1
+        CSR.MODE 3:1 rw 0x5
+        CSR.DONE 8 w1c 0x0
+        CSR.ERR 9 rc 0x0
+
+    """
+
+  with_tool(() => expect run_gapped("dev.map -q", input: input) == CommandResult { stdout })
+}
+
+test "-q prints an access once however many reasons it has, and counts only a mismatch"
+    with scenarios {
+  trace = "read 7 3 = 0\nread 8 1 = 0xff\nread RX = 0x43\n"
+  stdout = """
+    driver.trace:1: read 3 bytes at 0x0007
+      0x0007  RX          byte 1  ->  lane 0  0x41..  popped, 1 left, lost 0x0042 unread
+      0x0008  (unmapped)          ->  lane 1          reads as all ones
+      0x0009  ID          byte 0  ->  lane 2  0x5a
+      value 0x5aff41
+      MISMATCH: expected 0x000000
+    driver.trace:2: read 1 byte at 0x0008
+      0x0008  (unmapped)    ->  lane 0    reads as all ones
+      value 0xff
+
+    """
+
+  stderr = "mmio: 1 read didn't give the expected value\n"
+  with_tool(
+    () => expect run_gapped("dev.map driver.trace -q", trace)
+      == CommandResult { exit_code: 1, stdout, stderr }
+  )
+}
+
+test "-q says nothing of read-only or reserved bits, an empty FIFO or unread zeros" with scenarios {
+  trace = "write ID 1\nwrite CSR 0xf001\nread RX\nread RX 1 = 0x43\nread RX = 0\nset EVENTS 1\nread EVENTS 1\nread CTRL+1 1\n"
+  with_tool(() => expect run_gapped("dev.map driver.trace -q", trace) == CommandResult {})
+}
+
+test "-q -i prints unmapped accesses from the trace and from standard input" with scenarios {
+  trace = "write CTRL 5\r\rread CTRL 0x1122\r"
+  input = "read CTRL = 5\nwrite 8 1 7\n"
+  stdout = """
+    driver.trace:3: read 4386 bytes at 0x0002
+      0x0002-0x0003  CTRL        bytes 0-1  ->  lanes 0-1     0x0005
+      0x0004-0x0005  EVENTS      bytes 0-1  ->  lanes 2-3     0x8001  cleared
+      0x0006-0x0007  RX          bytes 0-1  ->  lanes 4-5     0x4142  popped, 1 left
+      0x0008         (unmapped)             ->  lane 6                reads as all ones
+      0x0009         ID          byte 0     ->  lane 7        0x5a
+      0x000a-0x1123  (unmapped)             ->  lanes 8-4385          reads as all ones
+      value 0x[ff*4378]5aff414280010005
+    standard input:2: write 1 byte at 0x0008
+      0x0008  (unmapped)    <-  lane 0    write ignored
+      value 0x07
+
+    """
+
+  with_tool(
+    () => expect run_gapped("dev.map driver.trace -q -i", trace, input) == CommandResult { stdout }
+  )
+}
