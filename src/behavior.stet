@@ -131,6 +131,15 @@ pub spec fn State.readable_word(self) -> u64 {
   if @behavior is :wo { 0 } else { @word }
 }
 
+// The set bits that any read of the register would clear or pop.
+pub spec fn State.destroyed_by_read(self) -> u64 {
+  match @behavior {
+    :rc | :fifo => @readable_word()
+    :fields => @word & @fields.mask_of(:rc)
+    :rw | :ro | :wo | :w1c | :w1s => 0
+  }
+}
+
 // They have the same behavior and the same fields, whatever they hold.
 pub spec fn is_same_kind(a: State, b: State) -> Bool {
   a.behavior == b.behavior and identical(a.fields, b.fields)

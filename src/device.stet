@@ -221,6 +221,21 @@ pub spec fn Device.reads_as(self, access: Span, value: Value) -> Bool {
     }
 }
 
+pub spec fn Device.touches_unmapped(self, access: Span) -> Bool {
+  any address in access.start..access.end { is_unmapped(@layout, address) }
+}
+
+// A read of these bytes would destroy a set bit in some byte that it doesn't cover.
+pub spec fn Device.loses_bits(self, access: Span) -> Bool {
+  any i in 0..@states.size { loses_bits_of(access, @layout.registers[i], @states[i]) }
+}
+
+spec fn loses_bits_of(access: Span, register: Register, state: State) -> Bool {
+  register.span.touches(access) and any k in 0..8 {
+    not access.has(register.span.start + k) and byte_of(state.destroyed_by_read(), k) != 0
+  }
+}
+
 // A read has just one right answer.
 pub proof fn reads_as_one_number(device: Device, access: Span, actual: Value, other: Value) {
   require device.reads_as(access, actual)

@@ -62,11 +62,12 @@ fn replay(edit session: Session, take reader: io.Reader, is_quiet: Bool) {
 }
 
 fn replay_line(edit session: Session, line: Str, file: Str, line_number: Int, is_quiet: Bool) {
-  // A quiet mismatch is printed with its line's number, and other output with nothing in front.
+  // What a quiet line must report is printed with its number, and other output with nothing in
+  // front.
   claim Session.run.calls.size == 1 and Stdout.write.calls.size <= 1
   claim before Session.run(_, text, quiet) { text == line and quiet == is_quiet }
   claim after Session.run(_, _, _) returned output {
-    if is_quiet and session.mismatches > old session.mismatches {
+    if is_quiet and (old session).must_report(line) {
       Stdout.write(with_origin(file, line_number, output)) called
     } else {
       Stdout.write(output) called

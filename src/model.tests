@@ -512,10 +512,12 @@ fn Model.turn(edit self, step: Step) -> Turn? {
   }
 }
 
-// With -q, a line only prints if it's a `show`, or a read that mismatches.
+// With -q, a line only prints if it's a `show`, or an access that mismatches, touches an unmapped
+// byte or loses set bits.
 fn Turn.quieted(self) -> Turn {
   output = @output else return self
-  if @line.starts_with("show") or output.contains("MISMATCH") { return self }
+  if @line.starts_with("show") { return self }
+  if ["MISMATCH", "(unmapped)", " lost "].any(reason => output.contains(reason)) { return self }
   Turn { line: @line, output: "" }
 }
 

@@ -53,7 +53,7 @@ pub fn Session.run(edit self, line: Str, is_quiet: Bool = false) -> Text {
 
   claim every Device.read(_, access) returned outcome {
     succeeds
-      and if not is_quiet or @mismatches > old @mismatches {
+      and if not is_quiet or (old self).must_report(line) {
         result.starts_with(report.access(:read, access, outcome, @device))
       }
   }
@@ -68,7 +68,10 @@ pub fn Session.run(edit self, line: Str, is_quiet: Bool = false) -> Text {
   }
 
   claim every Device.write(_, access, _) returned outcome {
-    succeeds and if not is_quiet { result == report.access(:write, access, outcome, @device) }
+    succeeds
+      and if not is_quiet or (old self).must_report(line) {
+        result == report.access(:write, access, outcome, @device)
+      }
   }
 
   claim counts_mismatches(old self, self)
@@ -175,7 +178,7 @@ pub fn quiet_only_drops_routine_output(session: Session, command: Command) -> Pr
   var usual = copy session, quiet = copy session
   usual_output = usual.apply(command, is_quiet: false)
   quiet_output = quiet.apply(command, is_quiet: true)
-  is_wanted = usual.mismatches > session.mismatches or command is :show(_) | :help
+  spec is_wanted = is_finding(command, session.device) or command is :show(_) | :help
   prove identical(quiet, usual) by { cases command }
   prove quiet_output == if is_wanted { usual_output } else { "" } by { cases command }
   proof_only(identical(quiet, usual) and quiet_output == if is_wanted { usual_output } else { "" })
@@ -206,6 +209,21 @@ spec fn is_after(command: Command, before: Session, after: Session) -> Bool {
       :reset => identical(after.device, before.at_reset)
       :show(_) | :help | :quit => identical(after.device, before.device)
     }
+}
+
+// Even a quiet replay has to report this line's access.
+pub spec fn Session.must_report(self, line: Str) -> Bool {
+  @parser.parse(line) returns some(command) and is_finding(command, @device)
+}
+
+// It's an access that mismatches, touches an unmapped byte or loses set bits. A read of a field
+// covers just its whole register, so it can only mismatch.
+spec fn is_finding(command: Command, device: Device) -> Bool {
+  is_mismatch(command, device) or match command {
+    :read(span, _) => device.touches_unmapped(span) or device.loses_bits(span)
+    :write(span, _) => device.touches_unmapped(span)
+    else => false
+  }
 }
 
 spec fn is_mismatch(command: Command, device: Device) -> Bool {
