@@ -18,7 +18,8 @@ None.
 9. An access changes a bit only as that bit's own field says, and a reserved bit is always zero.
 10. Every set bit that a read clears is either in the value read or reported as lost.
 11. Every line has the same effect on the registers with `-q` as without it.
-12. With `-q`, every mismatch is printed, with the number of its own line.
+12. Every access that mismatches, touches unmapped bytes or loses set bits is reported, with `-q` or
+    without, and with `-q` it has the number of its own line.
 
 ## Other rules
 - A read of any byte of a register clears all of it if it's `rc`, all its `rc` fields if it has fields,
@@ -31,7 +32,7 @@ None.
 - A trace's bad line makes the exit code 2, even after a mismatch.
 - `quit` in a trace ends the run, even with `-i`. If standard input isn't a terminal, `-i` replays it
   after the trace, and `-q` applies to that too.
-- With `-q`, a mismatch has the trace's name with its control characters escaped, as a bad line's error
+- With `-q`, an access has the trace's name with its control characters escaped, as a bad line's error
   does. It also escapes a line break, a color code or a leading `{"` in the name, which the error keeps.
 - A value that's too wide is refused, never cut. A narrower one is extended with zeros.
 - An access that runs past the last 64-bit address is refused, and doesn't wrap around.

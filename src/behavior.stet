@@ -1,6 +1,6 @@
 // What one register does when it's read or written.
 import ./fields { Fields }
-import ./lanes { Lane, Lanes }
+import ./lanes { Lane, Lanes, same_bytes_are_equal }
 
 // A case's name is its word in a register map.
 pub type Behavior =
@@ -28,6 +28,16 @@ pub type Effect =
   | read_only_write
   | unmapped_read
   | unmapped_write
+
+// The piece was unmapped, or reading it lost set bits.
+pub fn Effect.went_astray(self) -> Bool {
+  match self {
+    :unmapped_read | :unmapped_write => true
+    :cleared(lost) | :cleared_fields(_, _, lost) | :popped(lost, _) => lost != 0
+    :plain_read | :write_only_read | :underflow => false
+    :written(_, _) | :written_fields(_, _, _) | :read_only_write => false
+  }
+}
 
 // A FIFO keeps its entries in `queue`, oldest first. Every other register keeps a `word`.
 pub data State {
@@ -177,6 +187,20 @@ pub spec fn reports_read(effect: Effect, before: State, lanes: Lanes) -> Bool {
       and was == before.word
       and now == was & ~before.fields.mask_of(:rc)
       and is_all_but(lost, was & ~now, lanes)
+  }
+}
+
+pub proof fn astray_if_bits_are_lost(effect: Effect, before: State, lanes: Lanes) {
+  require reports_read(effect, before, lanes)
+  claim effect.went_astray() == any k in 0..8 {
+    not lanes.has(k) and byte_of(before.destroyed_by_read(), k) != 0
+  }
+
+  if effect is :cleared(lost) | :cleared_fields(_, _, lost) | :popped(lost, _) {
+    prove is_all_but(lost, before.destroyed_by_read(), lanes)
+    if every k in 0..8 { byte_of(lost, k) == 0 } { same_bytes_are_equal(lost, 0) }
+  } else {
+    prove before.destroyed_by_read() == 0
   }
 }
 

@@ -1,10 +1,11 @@
 // A device: its registers, what they hold, and what a guest's accesses do to them.
 import ./behavior {
-  Effect, State, is_read_once, is_same_kind, reports_read, reports_write, writes_byte,
+  Effect, State, astray_if_bits_are_lost, is_read_once, is_same_kind, reports_read, reports_write,
+  writes_byte,
 }
 import ./fields { Field }
 import ./lanes { Lanes, same_bytes_are_equal }
-import ./layout { Layout, Piece, Register, fits_by_bits }
+import ./layout { Layout, Piece, Register, cover_exactly, fits_by_bits }
 import ./span { Offset, Span }
 import ./value { Value, are_same_number }
 
@@ -18,6 +19,8 @@ pub data Step { piece: Piece, word: u64, effect: Effect }
 
 // What an access became, and the value that it read or wrote.
 pub data Outcome { steps: List<Step>, value: Value }
+
+pub fn Outcome.went_astray(self) -> Bool { @steps.any(step => step.effect.went_astray()) }
 
 pub fn Device.new() -> Device {
   claim result.states.is_empty()
@@ -55,6 +58,7 @@ pub fn Device.read(edit self, access: Span) -> Outcome {
   claim (old self).reads_as(access, result.value)
   claim are_steps_of(result.steps, @layout.split(access))
   claim every step in result.steps { is_read_report(step, @layout, old @states) }
+  claim result.went_astray() == (@touches_unmapped(access) or (old self).loses_bits(access))
   claim every lane: Offset {
     if is_unmapped(@layout, access.start + lane) { result.value.byte(lane) == 0xff }
   }
@@ -89,6 +93,7 @@ pub fn Device.read(edit self, access: Span) -> Outcome {
     steps.push(step)
   }
 
+  proof read_goes_astray(old self, access, steps)
   Outcome { steps, value }
 }
 
@@ -98,6 +103,7 @@ pub fn Device.write(edit self, access: Span, value: Value) -> Outcome {
   claim is_after_write(old self, self, access, value)
   claim are_steps_of(result.steps, @layout.split(access))
   claim identical(result.value, value)
+  claim result.went_astray() == @touches_unmapped(access)
   claim every step in result.steps {
     is_write_report(step, access, value, @layout, old @states, @states)
   }
@@ -138,6 +144,7 @@ pub fn Device.write(edit self, access: Span, value: Value) -> Outcome {
     steps.push(step)
   }
 
+  proof finds_unmapped(self, access, steps)
   Outcome { steps, value }
 }
 
@@ -233,6 +240,57 @@ pub spec fn Device.loses_bits(self, access: Span) -> Bool {
 spec fn loses_bits_of(access: Span, register: Register, state: State) -> Bool {
   register.span.touches(access) and any k in 0..8 {
     not access.has(register.span.start + k) and byte_of(state.destroyed_by_read(), k) != 0
+  }
+}
+
+proof fn finds_unmapped(device: Device, access: Span, steps: [Step]) {
+  require are_steps_of(steps, device.layout.split(access))
+  claim device.touches_unmapped(access) == any step in steps { step.piece.register is none }
+
+  pieces = device.layout.split(access)
+  cover_exactly(pieces, access.start, access.end)
+  prove every step in steps {
+    if step.piece.register is none { is_unmapped(device.layout, step.piece.span.start) }
+  }
+}
+
+proof fn step_goes_astray(device: Device, access: Span, step: Step) {
+  require device.layout.is_piece_of(access, step.piece)
+  require is_read_report(step, device.layout, device.states)
+  claim step.effect.went_astray() == match step.piece.register {
+    some(i) => loses_bits_of(access, device.layout.registers[i], device.states[i])
+    none => true
+  }
+
+  if step.piece.register is some(i) {
+    register = device.layout.registers[i]
+    prove register.fits(device.states[i].destroyed_by_read())
+    if covered_lanes(register, step.piece.span) is some(lanes) {
+      astray_if_bits_are_lost(step.effect, device.states[i], lanes)
+    }
+  }
+}
+
+proof fn read_goes_astray(device: Device, access: Span, steps: [Step]) {
+  require are_steps_of(steps, device.layout.split(access))
+  require every step in steps { is_read_report(step, device.layout, device.states) }
+  claim steps.any(step => step.effect.went_astray())
+    == (device.touches_unmapped(access) or device.loses_bits(access))
+
+  finds_unmapped(device, access, steps)
+  prove every step in steps {
+    step.effect.went_astray() == match step.piece.register {
+      some(i) => loses_bits_of(access, device.layout.registers[i], device.states[i])
+      none => true
+    }
+  } by {
+    step_goes_astray(device, access, step)
+  }
+
+  prove every i in 0..device.states.size {
+    if device.layout.registers[i].span.touches(access) {
+      any step in steps { step.piece.register == i }
+    }
   }
 }
 

@@ -52,6 +52,18 @@ pub spec fn are_back_to_back(pieces: [Piece], start: Int, end: Int) -> Bool {
     and every i in 1..pieces.size { pieces[i - 1].span.end == pieces[i].span.start }
 }
 
+pub proof fn cover_exactly(pieces: [Piece], start: Int, end: Int) {
+  require are_back_to_back(pieces, start, end)
+  claim every piece in pieces { start <= piece.span.start and piece.span.end <= end }
+  claim every address in start..end {
+    any piece in pieces { piece.span.has(address) }
+  }
+
+  if pieces.last() is some(last) {
+    cover_exactly(pieces[..pieces.size - 1], start, last.span.start)
+  }
+}
+
 // The piece is all that the access shares with its register, or else it touches no register.
 pub spec fn Layout.is_piece_of(self, access: Span, piece: Piece) -> Bool {
   index = piece.register

@@ -21,7 +21,10 @@ data Options {
   map: cli.File,      // the register map
   trace: cli.File?,   // commands to replay, in place of standard input
   interactive: Bool,  // go on to the prompt after the trace
-  quiet: Bool,        // in a replay, print only mismatches (with their line numbers), show and help
+
+  // in a replay, print only show, help and the accesses that mismatch,
+  // touch unmapped bytes or lose bits (with their line numbers)
+  quiet: Bool,
 }
 
 Options is cli.Cli {
@@ -74,12 +77,12 @@ fn replay_line(edit session: Session, line: Str, file: Str, line_number: Int, is
     }
   }
 
-  earlier_mismatches = session.mismatches
+  earlier_findings = session.findings
   output = session.run(line, is_quiet) catch Mistake { message } {
     fail BadLine { file, line_number, message }
   }
 
-  if is_quiet and session.mismatches > earlier_mismatches {
+  if is_quiet and session.findings > earlier_findings {
     Stdout.write(with_origin(file, line_number, output))
   } else {
     Stdout.write(output)

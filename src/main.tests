@@ -677,8 +677,10 @@ test "-q names the trace as a bad line's error does" with scenarios {
 
 test "what's typed or pasted at the prompt is never quiet" with scenarios {
   with_tool(() => {
-    tool = start_prompt(each("uart.map -q", "uart.map driver.trace -q -i"))
-    expect not screen(tool).contains("value")
+    // Of the trace's eight accesses, four lose bits or touch an unmapped byte.
+    (arguments, findings) = each(("uart.map -q", 0), ("uart.map driver.trace -q -i", 4))
+    tool = start_prompt(arguments)
+    expect screen(tool).count("value") == findings
     press(tool, "read ID\r", "value 0x0123456789abcdef")
     press(tool, "\u{1b}[200~reset\nread RX = 1\u{1b}[201~\r", "MISMATCH: expected 0x0001")
     expect screen(tool).contains("every register is back")
@@ -686,12 +688,19 @@ test "what's typed or pasted at the prompt is never quiet" with scenarios {
   })
 }
 
-test "--help lists -q" with scenarios {
-  with_tool(() => expect run_command("--help").stdout.contains("-q, --quiet"))
+test "--help says what -q prints" with scenarios {
+  with_tool(() => {
+    help = run_command("--help").stdout
+    expect help.contains("-q, --quiet") and help.contains("unmapped bytes or lose bits")
+  })
 }
 
 test "the README's quiet example shows the missed event" with scenarios {
   stdout = """
+    examples/missed_event.trace:3: read 2 bytes at 0x0003
+      0x0003  CTRL    byte 3  ->  lane 0  0x11......
+      0x0004  EVENTS  byte 0  ->  lane 1  0x..01      cleared, lost 0x8000 unread
+      value 0x0111
     examples/missed_event.trace:5: read 2 bytes at 0x0004
       0x0004-0x0005  EVENTS  bytes 0-1  ->  lanes 0-1  0x0000  cleared
       value 0x0000

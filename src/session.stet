@@ -14,6 +14,7 @@ pub type Session {
   at_reset: Device,
   parser: Parser,
   pub readonly mismatches: Int = 0,  // reads whose value wasn't the one that their line expected
+  pub readonly findings: Int = 0,  // accesses that mismatched, touched unmapped bytes or lost bits
   pub readonly has_quit: Bool = false,
 }
   claim @parser.is_for(@device) and @parser.is_for(@at_reset)
@@ -27,7 +28,7 @@ pub fn Session.new(take device: Device) -> Session {
   Session { parser: Parser.new(device), at_reset: device, device }
 }
 
-// Returns the lines to print. If it's quiet, only a mismatch, `show` and `help` have any.
+// Returns the lines to print. If it's quiet, only a finding, `show` and `help` have any.
 pub fn Session.run(edit self, line: Str, is_quiet: Bool = false) -> Text {
   spec parser = old @parser
 
@@ -99,7 +100,9 @@ fn Session.apply(edit self, command: Command, is_quiet: Bool) -> Text {
     :read_field(register, field, expected) => @read_field(register, field, expected, is_quiet)
     :write(span, value) => {
       outcome = @device.write(span, value)
-      if is_quiet { "" } else { report.access(:write, span, outcome, @device) }
+      went_astray = outcome.went_astray()
+      if went_astray { @findings += 1 }
+      if is_quiet and not went_astray { "" } else { report.access(:write, span, outcome, @device) }
     }
     :set(register, word) => {
       @device.set(register, word)
@@ -130,7 +133,7 @@ fn Session.read(edit self, span: Span, expected: Value?, is_quiet: Bool) -> Text
   outcome = @device.read(span)
   proof if expected is some(value) { reads_as_one_number(old @device, span, outcome.value, value) }
   differs = expected is some(value) and not value.is_same_number(outcome.value)
-  if is_quiet and not differs { return "" }
+  if differs or outcome.went_astray() { @findings += 1 } else if is_quiet { return "" }
 
   var text = report.access(:read, span, outcome, @device)
   if differs and expected is some(value) {
@@ -157,7 +160,7 @@ fn Session.read_field(
   word = outcome.value.extract(0, @device.layout.registers[index].lanes())
   proof reads_as_its_word(old @device, index, outcome.value, word)
   differs = expected is some(value) and not field.has_value(word, value)
-  if is_quiet and not differs { return "" }
+  if differs { @findings += 1 } else if is_quiet { return "" }
 
   var text = report.access(:read, span, outcome, @device)
   text.add("  field {field.name} {report.field_hex(field.bits.value_in(word))}\n")
@@ -196,6 +199,7 @@ spec fn is_read_of(command: Command, device: Device, access: Span) -> Bool {
 // The command, and nothing else, happened to the session.
 spec fn is_after(command: Command, before: Session, after: Session) -> Bool {
   after.mismatches == before.mismatches + (if is_mismatch(command, before.device) { 1 } else { 0 })
+    and after.findings == before.findings + (if is_finding(command, before.device) { 1 } else { 0 })
     and after.has_quit == (before.has_quit or command is :quit)
     and match command {
       :read(span, _) => is_after_read(before.device, after.device, span)

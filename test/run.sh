@@ -14,6 +14,14 @@ printf 'read 0 0x10000000000000000\nread R49999 5 = 0xff00000000\n' | "$PROGRAM"
 expect_same "$(grep -c '0x00000001  *cleared$' out)" 50000
 expect_same "$(grep -c 'reads as all ones$' out)" 50001
 
+# With -q, each read that loses a bit, touches a gap or does both is printed once, with its number.
+awk 'BEGIN {
+  split("+0 4,+1 3,+0 5,+1 4", places, ",")
+  for (i = 0; i < 50000; i++) print "read R" i places[i % 4 + 1] "\nread R" i " = 0"
+}' > astray.trace
+"$PROGRAM" -q big.map astray.trace > out
+expect_same "$(grep -v '^ ' out | cut -d: -f2)" "$(seq 1 2 99999 | awk 'NR % 4 != 1')"
+
 # A long trace fills a FIFO, and then drains it in order by reads that straddle it.
 echo 'RX 1 4 fifo' > fifo.map
 awk 'BEGIN {
