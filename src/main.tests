@@ -1,4 +1,6 @@
 // These tests run the real main on a simulated machine.
+import system { FakeDisk, FakeEnv }
+import unix { FakeStderr }
 import extra/tui
 import server/scenarios { CommandResult, HostProcess, becomes_true, run_command, start_command }
 
@@ -830,4 +832,40 @@ test "-q -i prints unmapped accesses from the trace and from standard input" wit
   with_tool(
     () => expect run_gapped("dev.map driver.trace -q -i", trace, input) == CommandResult { stdout }
   )
+}
+
+// Standard output, which appends the rest of the trace as soon as the replay prints something.
+shared type Recorder { trace: io.File, rest: List<u8>, printed: Text = "" }
+
+Recorder is Stdout {
+  fn write(edit self, data: [u8]) {
+    @printed.add(data.utf8_lossy())
+    rest = replace(edit @rest, [])
+    @trace.add(rest) catch e { panic("{e}") }
+  }
+
+  fn flush(self) -> Stdout.flush { :done }
+  fn write_unbuffered(self, _data: [u8], _more_ms: Int) -> Stdout.write_unbuffered { :done }
+}
+
+test "wherever a recording has got to, only its whole lines are run, and it doesn't pass" (
+  tails: [Tail; 4],
+  progress: u8,
+)
+    with Fs, Disk, FileInfo, FileControl = FakeDisk.new(),
+      Env = FakeEnv { arguments: ["map", "trace", "-q"], trusts_arguments: true },
+      Stderr = FakeStderr.new() {
+  recording = joined(["read A = 0x12", "read A = 0x12", "read A = 0x12"], tails)
+  cut = Int(progress) % recording.size
+  whole_lines = recording[..cut].replace("\r\n", "\n").bytes.count(byte => byte is '\n' | '\r')
+  Fs.write_file("map", "A 0 1 rw")
+  Fs.write_file("trace", "show\n{recording[..cut]}")
+  with Stdout = Recorder { trace: io.open_to_write("trace"), rest: recording.bytes[cut..] } {
+    expect main() == 2
+    expect Stdout.printed.count(": read ") == whole_lines
+    expect Stdout.printed.count("MISMATCH: expected 0x12") == whole_lines
+  }
+
+  expect Stderr.bytes.utf8_lossy()
+    == "mmio: trace: the trace grew during the replay, so its end wasn't run\n"
 }
