@@ -30,6 +30,9 @@ None.
   But a terminal that doesn't mark a paste, such as a dumb one, has each line run as if it were typed.
 - A mismatch typed at the prompt makes the exit code 1 too, even after `reset`. A typing mistake doesn't.
 - A trace's bad line makes the exit code 2, even after a mismatch.
+- Only the size of the file that was opened shows that a trace grew, so another file that takes its name
+  doesn't count. A file on standard input that's already partly read, or open for writing too, is read
+  like a pipe: it has no old end, and lines that are added during the replay are run.
 - `quit` in a trace ends the run, even with `-i`. If standard input isn't a terminal, `-i` replays it
   after the trace, and `-q` applies to that too.
 - With `-q`, an access has the trace's name with its control characters escaped, as a bad line's error

@@ -11,6 +11,7 @@ import ./register_map
 import ./session { Session, a_comparison_failed, counts_mismatches }
 import ./shell { complain }
 import ./syntax { Mistake, lines_of }
+import ./trace { Trace, TraceGrew }
 
 // Only a command reaches the registers, so completion or a report can't fire a side effect.
 claim never uses Device.read except [Session.run]
@@ -47,7 +48,7 @@ fn load(path: Path) -> Session {
 }
 
 // Stops at a bad line, since the rest would run against a device in the wrong state.
-fn replay(edit session: Session, take reader: io.Reader, is_quiet: Bool) {
+fn replay(edit session: Session, take trace: Trace, is_quiet: Bool) {
   claim counts_mismatches(old session, session)
 
   // Every line that's run is numbered, from 1, whatever it holds.
@@ -55,12 +56,9 @@ fn replay(edit session: Session, take reader: io.Reader, is_quiet: Bool) {
   claim before replay_line(_, _, _, number, _) { number == replay_line.calls.size + 1 }
 
   var line_number = 0
-  while not session.has_quit and reader.read_line() is some(bytes) {
-    for line in lines_of(bytes.utf8_lossy()) {
-      if session.has_quit { return }
-      line_number += 1
-      replay_line(edit session, line, reader.name, line_number, is_quiet)
-    }
+  while not session.has_quit and trace.next_line() is some(line) {
+    line_number += 1
+    replay_line(edit session, line, trace.name(), line_number, is_quiet)
   }
 }
 
@@ -104,12 +102,12 @@ fn run(options: Options) -> u8 {
   claim before replay_line(_, _, _, _, is_quiet) { is_quiet == options.quiet }
 
   var session = load(options.map.path())
-  if options.trace is some(trace) { replay(edit session, io.reader(trace.path()), options.quiet) }
+  if options.trace is some(file) { replay(edit session, Trace.open(file.path()), options.quiet) }
   if (options.trace is none or options.interactive) and not session.has_quit {
     if Terminal.is_terminal(:input) {
       shell.interact(edit session)
     } else {
-      replay(edit session, io.stdin(), options.quiet)
+      replay(edit session, Trace.stdin(), options.quiet)
     }
   }
 
@@ -138,6 +136,7 @@ fn main() -> u8 {
   code = run(options) catch e {
     complain(match e {
       BadLine(bad) => "{bad.file}:{bad.line_number}: {bad.message}"
+      TraceGrew(grown) => "{grown.name}: the trace grew during the replay, so its end wasn't run"
       io.Error(error) => "{error.unquoted()}"
       screen_io.Interrupted(_) => "interrupted"
       system.FsError(error) => "can't use the terminal: {error}"

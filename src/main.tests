@@ -869,3 +869,13 @@ test "wherever a recording has got to, only its whole lines are run, and it does
   expect Stderr.bytes.utf8_lossy()
     == "mmio: trace: the trace grew during the replay, so its end wasn't run\n"
 }
+
+test "a byte-order mark is dropped only at the start of a trace" with scenarios {
+  with_tool(
+    () => expect run_command("uart.map", input: "\u{feff}read RX\r\u{feff}show") == CommandResult {
+      exit_code: 2,
+      stdout: read_of_rx,
+      stderr: "mmio: standard input:2: '\u{feff}show' isn't a command: try help\n",
+    }
+  )
+}
