@@ -879,3 +879,15 @@ test "a byte-order mark is dropped only at the start of a trace" with scenarios 
     }
   )
 }
+
+test "a piped line that ends with CR is answered at once, and a late LF isn't a line"
+    with scenarios {
+  with_tool(() => {
+    tool = start_command("uart.map -q")
+    tool.type_text("read RX = 1\r")
+    expect becomes_true(1s, () => tool.stdout().contains("MISMATCH: expected 0x0001"))
+    scenarios.wait(10m)
+    tool.type_text("\nread RX = 2\r")
+    expect becomes_true(1s, () => tool.stdout().contains("standard input:2: read "))
+  })
+}
