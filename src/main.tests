@@ -891,3 +891,45 @@ test "a piped line that ends with CR is answered at once, and a late LF isn't a 
     expect becomes_true(1s, () => tool.stdout().contains("standard input:2: read "))
   })
 }
+
+// The read is of an unmapped byte. Its comment hides any other read before the next line end.
+table Token | text: Str {
+  read      | "r 0xb 1 #é"
+  cr        | "\r"
+  lf        | "\n"
+}
+
+type ChunkSize = Int where 1 <= it <= 12
+
+// The number of each line that has ended and isn't blank.
+fn ended_lines(sent: [u8]) -> List<Int> {
+  lines = sent.replace("\r\n", "\n").replace("\r", "\n").split('\n').map(line => line.has('r'))
+  List.filled_by(lines.size - 1, index => index + 1).filter(number => lines[number - 1])
+}
+
+test "however the bytes arrive, each line is answered as it ends, with its own number" (
+  has_byte_order_mark: Bool,
+  tokens: [Token; 12],
+  sizes: [ChunkSize; 5],
+) with scenarios {
+  mark = if has_byte_order_mark { "\u{feff}" } else { "" }
+  input = concat([mark, tokens.map(token => token.text).join("")])
+  with_tool(() => {
+    report = run_command("uart.map", input: "r 0xb 1").stdout
+    tool = start_command("uart.map -q")
+    var sent = 0, turn = 0
+    while sent < input.size {
+      chunk = input[sent..].first_items(sizes[turn % sizes.size])
+      tool.type_bytes(chunk)
+      sent += chunk.size
+      turn += 1
+      scenarios.wait(1s)
+      answers = ended_lines(input[..sent]).map(number => "standard input:{number}: {report}")
+      expect tool.stdout() == answers.join("")
+    }
+
+    tool.close_input()
+    expect tool.wait_for_exit(1s) == 0
+    expect tool.stdout() == run_command("uart.map -q", input: input).stdout
+  })
+}
