@@ -20,6 +20,7 @@ None.
 11. Every line has the same effect on the registers with `-q` as without it.
 12. Every access that mismatches, touches unmapped bytes or loses set bits is reported, with `-q` or
     without, and with `-q` it has the number of its own line.
+13. Where a line ends, and its number, never depend on how its bytes arrive.
 
 ## Other rules
 - A read of any byte of a register clears all of it if it's `rc`, all its `rc` fields if it has fields,

@@ -3,8 +3,11 @@ import io
 
 pub data TraceGrew { name: Text }
 
-// A Reader stops at the size that a file had at first, so `file` is kept to see if there's more.
-pub unique type Trace { reader: io.Reader, file: io.File? }
+pub unique type Trace {
+  reader: io.Reader,  // stops at the size that a file had at first
+  file: io.File?,     // kept to see if it has grown since
+  last_byte: u8? = none,
+}
 
 pub fn Trace.open(path: Path) -> Trace { Trace.of_file(io.open(path)) }
 
@@ -17,14 +20,16 @@ fn Trace.of_file(take file: io.File) -> Trace { Trace { reader: file.reader(), f
 
 pub fn Trace.name(self) -> Str { @reader.name }
 
-// A line ends with LF, CR LF or CR, or at the end of a trace that hasn't grown.
+// A line ends with LF, CR LF or CR, or at the end of a trace that hasn't grown. On a pipe, the
+// byte after a CR may be a long time coming, so the next call drops it if it's an LF.
 pub fn Trace.next_line(edit self) -> Text? {
-  is_first = @reader.position() == 0
+  is_first = @last_byte is none
   var line = List<u8>()
   while @reader.fill(1) > 0 {
     byte = @reader.buffered()[0]
     @reader.skip(1)
-    if byte == '\r' and @reader.fill(1) > 0 and @reader.buffered()[0] == '\n' { @reader.skip(1) }
+    previous = replace(edit @last_byte, byte)
+    if previous == '\r' and byte == '\n' { continue }
     if byte is '\n' | '\r' { return decode(line, is_first) }
     line.push(byte)
   }

@@ -1,5 +1,5 @@
 #!/bin/sh
-# Appends to a trace while the built program, $PROGRAM, replays it.
+# Adds to a trace, in a file or a pipe, while the built program, $PROGRAM, replays it.
 set -eu
 
 expect_same() {
@@ -45,3 +45,17 @@ replay_while_appending 'quit\n' 'read A = 3\n' trace
 expect_same "$code $(cat errors)" '0 '
 replay_while_appending 'oops\n' 'read A = 3\n' trace
 expect_same "$code $(cat errors)" "2 mmio: trace:100001: 'oops' isn't a command: try help"
+
+# A live capture gets the answer to a line that ends with CR before it sends anything more.
+mkfifo commands answers
+for source in '' commands; do
+  timeout 20 "$PROGRAM" one.map -q $source < commands > answers &
+  exec 3> commands 4< answers
+  printf 'read 4 1\r' >&3
+  expect_same "$(head -n 1 <&4)" "${source:-standard input}:1: read 1 byte at 0x0004"
+  printf '\nread 5 1\r' >&3
+  exec 3>&-
+  expect_same "$(grep -v '^ ' <&4)" "${source:-standard input}:2: read 1 byte at 0x0005"
+  exec 4<&-
+  wait $!
+done
