@@ -153,9 +153,9 @@ fn screen(tool: HostProcess) -> Text {
 }
 
 // Types the keys, and waits for the screen to show the text.
-fn press(tool: HostProcess, keys: Str, expected: Str) {
+fn press(tool: HostProcess, keys: Str, expected: Str, patience: Duration = 1s) {
   tool.type_text(keys)
-  expect becomes_true(1s, () => screen(tool).contains(expected))
+  expect becomes_true(patience, () => screen(tool).contains(expected))
 }
 
 fn start_prompt(arguments: Str) -> HostProcess {
@@ -931,5 +931,45 @@ test "however the bytes arrive, each line is answered as it ends, with its own n
     tool.close_input()
     expect tool.wait_for_exit(1s) == 0
     expect tool.stdout() == run_command("uart.map -q", input: input).stdout
+  })
+}
+
+// A prompt reads a byte at a time, and each simulated read takes 2 ms.
+const long_line_time = 20s
+
+const may_be_cut =
+  "mmio: that line may have been cut: this terminal only takes lines of up to 4,094 bytes"
+
+test "a plain prompt refuses a line that the terminal cut, as a typing mistake" with scenarios {
+  pasted = each("push RX", "push  RX") + " 0x1234".repeat(700)
+  with_tool(() => {
+    tool = start_prompt("TERM=dumb uart.map")
+    tool.type_text("{pasted.first_bytes(4095)}\r")  // The simulated terminal doesn't cut it itself.
+    press(tool, "show RX\r", "[0x4142 0x4344 0x4546]", long_line_time)
+    expect tool.terminal_output().contains(may_be_cut)
+    expect scenarios.read_file("/home/ann/.local/state/mmio/history") == "show RX\n"
+    tool.close_input()
+    expect tool.wait_for_exit(1s) == 0
+  })
+}
+
+test "a trace and the usual prompt take a longer line" with scenarios {
+  line = "push RX" + " 0x1234".repeat(700)
+  stdout = """
+    driver.trace:3: read 1 byte at 0x0007
+      0x0007  RX  byte 1  ->  lane 0  0x41..  popped, 701 left, lost 0x0042 unread
+      value 0x41
+
+    """
+
+  with_tool(() => {
+    expect run_gapped("dev.map driver.trace -q", "{line}\nread CTRL = 0x1122\nread RX+1 1\n")
+      == CommandResult { stdout }
+    press(
+      start_prompt("uart.map"),
+      "\u{1b}[200~{line}\u{1b}[201~\r",
+      "pushed 700 to RX",
+      long_line_time,
+    )
   })
 }
