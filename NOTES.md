@@ -58,4 +58,7 @@ None.
   out staggered, though the log is right. `2>&1 | tee log` gets a plain prompt.
 - The prompt recalls the last 10,000 entries. If the history file can't be used, it says so once and
   goes on. With no home folder, history lasts for the run. A dumb terminal has no recall or completion.
+- A line that's too long for a plain prompt is a typing mistake, but unlike others it isn't kept in
+  history, where the usual prompt could recall and run it. Its size includes any byte-order mark, and
+  any lines before it that ended with a CR that the terminal didn't take as Enter.
 - An entry that a full disk cut short may be recalled as far as it got, but is never joined to the next.

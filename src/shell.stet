@@ -7,9 +7,12 @@ import ./completion { complete }
 import ./device { Device }
 import ./history
 import ./session { Session, counts_mismatches }
-import ./syntax { lines_of }
+import ./syntax { Mistake, lines_of }
 
 const label = "mmio> "
+
+// Without line editing, a terminal keeps 4,095 bytes of a line and silently drops the rest.
+const max_plain_line_bytes = 4094
 
 // Runs typed commands until the user leaves. A mistake is reported, and the prompt comes back.
 pub fn interact(edit session: Session) {
@@ -28,7 +31,12 @@ pub fn interact(edit session: Session) {
 
   var input = prompt.Input.new(label, entries)
   while not session.has_quit {
-    match read_entry(edit input, session.device) {
+    typed = read_entry(edit input, session.device) catch Mistake { message } {
+      complain(message)
+      continue
+    }
+
+    match typed {
       :text(entry) => {
         if is_saving { is_saving = remember(entry) }
         run_entry(edit session, entry)
@@ -60,8 +68,35 @@ fn read_entry(edit input: prompt.Input, device: Device) -> prompt.LineResult {
 // For a terminal that can't edit a line, as when TERM is "dumb".
 fn read_plain_line() -> prompt.LineResult {
   Stdout.write(label)
-  line = io.read_stdin_line(Size.largest()) else return :eof
-  :text(line.utf8_lossy())
+  bytes = read_raw_line()
+  if bytes.is_empty() { return :eof }
+  without_lf = bytes.strip_suffix("\n") else bytes
+  line = without_lf.strip_suffix("\r") else without_lf
+  if line.size > max_plain_line_bytes {
+    limit = "this terminal only takes lines of up to {max_plain_line_bytes.with_commas()} bytes"
+    fail Mistake { message: "that line may have been cut: {limit}" }
+  }
+
+  :text(line.utf8_lossy().trim_prefix("\u{feff}"))
+}
+
+// Returns the bytes as far as an LF or the end of the input. `io.read_stdin_line` would drop a
+// byte-order mark, which counts toward the terminal's limit too.
+fn read_raw_line() -> List<u8> {
+  var bytes = List<u8>()
+  while bytes.last() != '\n' {
+    match Stdin.read(1) {
+      :ok(byte) => bytes.append(byte)
+      :closed => break
+      :failed(reason) => fail io.Error { path: "standard input", reason }
+      :timed_out | :canceled | :malformed => fail io.Error {
+        path: "standard input",
+        reason: :canceled,
+      }
+    }
+  }
+
+  bytes
 }
 
 // A paste can have many lines. Like a trace, it stops at a bad one.
