@@ -6,6 +6,7 @@ import cli
 import io
 import screen_io
 import system
+import terminal
 import ./device { Device }
 import ./register_map
 import ./session { Session, a_comparison_failed, counts_mismatches }
@@ -16,6 +17,11 @@ import ./trace { Trace, TraceGrew }
 // Only a command reaches the registers, so completion or a report can't fire a side effect.
 claim never uses Device.read except [Session.run]
 claim never uses Device.write except [Session.run]
+
+// No error of ours passes an escape character to the terminal. Standard error is otherwise only
+// used by the libraries that refuse a command line and draw the prompt.
+claim before io.print_error(text) { not text.bytes.has(0x1b) }
+claim never uses Log except [io.print_error, cli.report, terminal.prompt, screen_io.ScreenIo]
 
 // Shows how a driver's accesses land on a device's registers.
 data Options {
