@@ -21,6 +21,7 @@ None.
 12. Every access that mismatches, touches unmapped bytes or loses set bits is reported, with `-q` or
     without, and with `-q` it has the number of its own line.
 13. Where a line ends, and its number, never depend on how its bytes arrive.
+14. No error passes an escape character from my input to the terminal.
 
 ## Other rules
 - A read of any byte of a register clears all of it if it's `rc`, all its `rc` fields if it has fields,
@@ -37,7 +38,8 @@ None.
 - `quit` in a trace ends the run, even with `-i`. If standard input isn't a terminal, `-i` replays it
   after the trace, and `-q` applies to that too.
 - With `-q`, an access has the trace's name with its control characters escaped, as a bad line's error
-  does. It also escapes a line break, a color code or a leading `{"` in the name, which the error keeps.
+  does. It also escapes a line break or a leading `{"` in the name, which the error keeps.
+- An error shows an escape character as `\x1b`, or as `\u{1b}` in the name of a file that can't be read.
 - A value that's too wide is refused, never cut. A narrower one is extended with zeros.
 - An access that runs past the last 64-bit address is refused, and doesn't wrap around.
 - A number may have underscores. One with leading zeros is still decimal.

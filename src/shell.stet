@@ -113,5 +113,7 @@ fn run_entry(edit session: Session, entry: Str) {
 pub fn complain(message: Str) {
   // The message should follow the output that led to it. If that's lost, main says so at the end.
   _ = Stdout.flush()
-  io.print_error("mmio: {message}")
+
+  // `print_error` escapes other control characters like this, but it keeps color codes.
+  io.print_error("mmio: {message}".replace("\u{1b}", `\x1b`))
 }
