@@ -57,9 +57,14 @@ fn load(path: Path) -> Session {
 fn replay(edit session: Session, take trace: Trace, is_quiet: Bool) {
   claim counts_mismatches(old session, session)
 
-  // Every line that's run is numbered, from 1, whatever it holds.
+  // Every line that's run has its place in the trace as its number, from 1, whatever it holds.
   claim never uses Session.run except [replay_line]
   claim before replay_line(_, _, _, number, _) { number == replay_line.calls.size + 1 }
+  claim before replay_line(_, line, _, number, _) {
+    number == Trace.next_line.calls.size
+      and last Trace.next_line returned some(latest)
+      and latest == line
+  }
 
   var line_number = 0
   while not session.has_quit and trace.next_line() is some(line) {
