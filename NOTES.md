@@ -1,7 +1,9 @@
 # Notes
 
 ## Open questions about the spec
-None.
+- Must growth also stop a replay of standard input that's already partly read, or open for writing too
+  (`<> trace`)? The runtime only offers such a file as a stream, with no size. So it has no old end: lines
+  that are added during the replay are run, and nothing is said.
 
 ## Rules that must always hold
 1. The pieces of an access cover exactly the bytes that I asked for, in ascending address order and
@@ -33,8 +35,7 @@ None.
 - A mismatch typed at the prompt makes the exit code 1 too, even after `reset`. A typing mistake doesn't.
 - A trace's bad line makes the exit code 2, even after a mismatch.
 - Only the size of the file that was opened shows that a trace grew, so another file that takes its name
-  doesn't count. A file on standard input that's already partly read, or open for writing too, is read
-  like a pipe: it has no old end, and lines that are added during the replay are run.
+  doesn't count. A last line with no line end isn't run if it grew, even one that says `quit`.
 - `quit` in a trace ends the run, even with `-i`. If standard input isn't a terminal, `-i` replays it
   after the trace, and `-q` applies to that too.
 - With `-q`, an access has the trace's name with its control characters escaped, as a bad line's error
