@@ -276,9 +276,16 @@ test "with no home folder, history lasts for the run" with scenarios {
   })
 }
 
-fn run_with_map(map: Str, input: Str) -> CommandResult {
+// Runs the tool with the map in dev.map, and the trace in driver.trace.
+fn run_with_map(
+  map: Str,
+  arguments: Str = "dev.map",
+  trace: Str = "",
+  input: Str = "",
+) -> CommandResult {
   scenarios.write_file("dev.map", map)
-  run_command("dev.map", input: input)
+  scenarios.write_file("driver.trace", trace)
+  run_command(arguments, input: input)
 }
 
 const csr_map = "CSR 0x00 2 fields 0x10b\n  .MODE 3:1 rw\n  .DONE 8 w1c\n  .EN 0 rw\n  .BUSY 9 ro\n"
@@ -312,7 +319,7 @@ test "a read of either byte clears all the rc fields" with scenarios {
 
     """
 
-  with_tool(() => expect run_with_map(map, input) == CommandResult { stdout })
+  with_tool(() => expect run_with_map(map, input: input) == CommandResult { stdout })
 }
 
 test "setting a reserved bit is refused" with scenarios {
@@ -327,7 +334,7 @@ test "setting a reserved bit is refused" with scenarios {
     """
 
   with_tool(
-    () => expect run_with_map(csr_map, input) == CommandResult {
+    () => expect run_with_map(csr_map, input: input) == CommandResult {
       exit_code: 2,
       stdout,
       stderr: "mmio: standard input:2: that sets CSR's reserved bits 0x0010\n",
@@ -339,7 +346,7 @@ test "a map whose fields share a bit is refused" with scenarios {
   map = "CSR 0 2 fields\n  .HIGH 7:4 rw\n\n  # the low bits\n  .LOW 4:0 ro\n"
   input = "show\n"
   with_tool(
-    () => expect run_with_map(map, input) == CommandResult {
+    () => expect run_with_map(map, input: input) == CommandResult {
       exit_code: 2,
       stderr: "mmio: dev.map:5: CSR.LOW shares a bit with CSR.HIGH\n",
     }
@@ -350,7 +357,7 @@ test "a map that sets a reserved bit is refused" with scenarios {
   map = "ID 4 1 ro 7\nCSR 0 2 fields 0x0003\n  .EN 0 rw\n"
   input = "show\n"
   with_tool(
-    () => expect run_with_map(map, input) == CommandResult {
+    () => expect run_with_map(map, input: input) == CommandResult {
       exit_code: 2,
       stderr: "mmio: dev.map:2: that sets CSR's reserved bits 0x0002\n",
     }
@@ -383,7 +390,7 @@ test "a read-modify-write wipes a pending flag" with scenarios {
 
     """
 
-  with_tool(() => expect run_with_map(csr_map, input) == CommandResult { stdout })
+  with_tool(() => expect run_with_map(csr_map, input: input) == CommandResult { stdout })
 }
 
 test "a replay stops at a value that's too wide for its field" with scenarios {
@@ -398,7 +405,7 @@ test "a replay stops at a value that's too wide for its field" with scenarios {
     """
 
   with_tool(
-    () => expect run_with_map(csr_map, input) == CommandResult {
+    () => expect run_with_map(csr_map, input: input) == CommandResult {
       exit_code: 2,
       stdout,
       stderr: "mmio: standard input:2: 8 doesn't fit in 3 bits\n",
@@ -438,7 +445,7 @@ test "a write crosses fields, and a wo field reads as zeros" with scenarios {
 
     """
 
-  with_tool(() => expect run_with_map(map, input) == CommandResult { stdout })
+  with_tool(() => expect run_with_map(map, input: input) == CommandResult { stdout })
 }
 
 test "a field's mismatch makes the exit code 1" with scenarios {
@@ -465,7 +472,7 @@ test "a field's mismatch makes the exit code 1" with scenarios {
     """
 
   with_tool(
-    () => expect run_with_map(map, input) == CommandResult {
+    () => expect run_with_map(map, input: input) == CommandResult {
       exit_code: 1,
       stdout,
       stderr: "mmio: 1 read didn't give the expected value\n",
@@ -504,27 +511,33 @@ test "the README's example shows the wiped flag" with scenarios {
   })
 }
 
-const mixed_map = """
-  CSR 0x00 2 fields 0x10b
-    .EN 0 rw
-    .MODE 3:1 rw
-    .DONE 8 w1c
-    .ERR 9 rc
-  CTRL 0x02 2 rw 0x1122
-  EVENTS 0x04 2 rc 0x8001
-  RX 0x06 1 fifo 0x41 0x42
-
+// The two maps below differ only in CSR's starting value, and from 0x06 on.
+fn first_registers(csr: Str) -> Text {
   """
+    CSR 0x00 2 fields {csr}
+      .EN 0 rw
+      .MODE 3:1 rw
+      .DONE 8 w1c
+      .ERR 9 rc
+    CTRL 0x02 2 rw 0x1122
+    EVENTS 0x04 2 rc 0x8001
 
-fn run_mixed(arguments: Str, trace: Str = "", input: Str = "") -> CommandResult {
-  scenarios.write_file("dev.map", mixed_map)
-  scenarios.write_file("driver.trace", trace)
-  run_command(arguments, input: input)
+    """
 }
+
+// CSR.DONE starts set. RX is one byte wide, so no read of it can lose bits.
+const narrow_fifo_map: Text = first_registers(csr: "0x10b") + "RX 0x06 1 fifo 0x41 0x42\n"
+
+// CSR.ERR starts set and RX is two bytes wide, so a read of one byte of either can lose bits. An
+// unmapped byte at 0x08 comes before a read-only register.
+const lossy_map: Text =
+  first_registers(csr: "0x20b") + "RX 0x06 2 fifo 0x4142 0x43\nID 0x09 1 ro 0x5a\n"
 
 test "-q prints nothing for a trace that goes as expected" with scenarios {
   trace = "write CTRL+1 1 0xab\nread CTRL = 0xab22\nread EVENTS\npush RX 0x43\nset CSR.MODE 2\nread CSR.MODE = 2\nreset\nr RX = 0x41\n"
-  with_tool(() => expect run_mixed("dev.map driver.trace -q", trace) == CommandResult {})
+  with_tool(
+    () => expect run_with_map(narrow_fifo_map, "dev.map driver.trace -q", trace) == CommandResult {}
+  )
 }
 
 test "-q prints each mismatch in full, with its line's number" with scenarios {
@@ -545,7 +558,7 @@ test "-q prints each mismatch in full, with its line's number" with scenarios {
 
   stderr = "mmio: 2 reads didn't give the expected value\n"
   with_tool(
-    () => expect run_mixed("-q dev.map driver.trace", trace)
+    () => expect run_with_map(narrow_fifo_map, "-q dev.map driver.trace", trace)
       == CommandResult { exit_code: 1, stdout, stderr }
   )
 }
@@ -564,7 +577,7 @@ test "--quiet prints a field's mismatch from standard input" with scenarios {
 
   stderr = "mmio: 1 read didn't give the expected value\n"
   with_tool(
-    () => expect run_mixed("dev.map --quiet", input: input)
+    () => expect run_with_map(narrow_fifo_map, "dev.map --quiet", input: input)
       == CommandResult { exit_code: 1, stdout, stderr }
   )
 }
@@ -584,7 +597,10 @@ test "-q prints what show asks for" with scenarios {
 
     """
 
-  with_tool(() => expect run_mixed("dev.map -q", input: input) == CommandResult { stdout })
+  with_tool(
+    () => expect run_with_map(narrow_fifo_map, "dev.map -q", input: input)
+      == CommandResult { stdout }
+  )
 }
 
 test "-q stops at a bad line, and numbers it as it does a mismatch" with scenarios {
@@ -599,7 +615,7 @@ test "-q stops at a bad line, and numbers it as it does a mismatch" with scenari
 
   stderr = "mmio: driver.trace:4: 0x10000 doesn't fit in 2 bytes\n"
   with_tool(
-    () => expect run_mixed("dev.map driver.trace -q", trace)
+    () => expect run_with_map(narrow_fifo_map, "dev.map driver.trace -q", trace)
       == CommandResult { exit_code: 2, stdout, stderr }
   )
 }
@@ -621,7 +637,7 @@ test "with -q and -i, standard input has its own line numbers" with scenarios {
 
   stderr = "mmio: 2 reads didn't give the expected value\n"
   with_tool(
-    () => expect run_mixed("dev.map driver.trace -q -i", trace, input)
+    () => expect run_with_map(narrow_fifo_map, "dev.map driver.trace -q -i", trace, input)
       == CommandResult { exit_code: 1, stdout, stderr }
   )
 }
@@ -641,7 +657,7 @@ test "without -q, a mismatch has nothing in front" with scenarios {
 
   stderr = "mmio: 1 read didn't give the expected value\n"
   with_tool(
-    () => expect run_mixed("dev.map driver.trace", trace)
+    () => expect run_with_map(narrow_fifo_map, "dev.map driver.trace", trace)
       == CommandResult { exit_code: 1, stdout, stderr }
   )
 }
@@ -649,7 +665,7 @@ test "without -q, a mismatch has nothing in front" with scenarios {
 test "-q counts blank lines and comments, however they end" (tails: [Tail; 4]) with scenarios {
   trace = joined(["", "read RX = 1", "read RX", "", "", "r RX = 2", "quit", "r RX = 3"], tails)
   with_tool(() => {
-    headings = run_mixed("dev.map driver.trace -q", trace).stdout
+    headings = run_with_map(narrow_fifo_map, "dev.map driver.trace -q", trace).stdout
       .lines()
       .filter(line => not line.starts_with(" "))
       .join("\n")
@@ -719,26 +735,6 @@ test "the README's quiet example shows the missed event" with scenarios {
   })
 }
 
-// RX is two bytes wide, and 0x08 is unmapped.
-const gapped_map = """
-  CSR 0x00 2 fields 0x20b
-    .EN 0 rw
-    .MODE 3:1 rw
-    .DONE 8 w1c
-    .ERR 9 rc
-  CTRL 0x02 2 rw 0x1122
-  EVENTS 0x04 2 rc 0x8001
-  RX 0x06 2 fifo 0x4142 0x43
-  ID 0x09 1 ro 0x5a
-
-  """
-
-fn run_gapped(arguments: Str, trace: Str = "", input: Str = "") -> CommandResult {
-  scenarios.write_file("dev.map", gapped_map)
-  scenarios.write_file("driver.trace", trace)
-  run_command(arguments, input: input)
-}
-
 test "-q prints each access that touches unmapped bytes or loses bits, and exits with 0"
     with scenarios {
   trace = "write 0x100 4 0x1\nread 0x100 4\nread EVENTS+0 1\nread RX+0 1\n"
@@ -758,7 +754,10 @@ test "-q prints each access that touches unmapped bytes or loses bits, and exits
 
     """
 
-  with_tool(() => expect run_gapped("dev.map driver.trace -q", trace) == CommandResult { stdout })
+  with_tool(
+    () => expect run_with_map(lossy_map, "dev.map driver.trace -q", trace)
+      == CommandResult { stdout }
+  )
 }
 
 test "-q prints a field's lost bits, but not a read of its whole register" with scenarios {
@@ -780,7 +779,9 @@ test "-q prints a field's lost bits, but not a read of its whole register" with 
 
     """
 
-  with_tool(() => expect run_gapped("dev.map -q", input: input) == CommandResult { stdout })
+  with_tool(
+    () => expect run_with_map(lossy_map, "dev.map -q", input: input) == CommandResult { stdout }
+  )
 }
 
 test "-q prints an access once however many reasons it has, and counts only a mismatch"
@@ -801,14 +802,16 @@ test "-q prints an access once however many reasons it has, and counts only a mi
 
   stderr = "mmio: 1 read didn't give the expected value\n"
   with_tool(
-    () => expect run_gapped("dev.map driver.trace -q", trace)
+    () => expect run_with_map(lossy_map, "dev.map driver.trace -q", trace)
       == CommandResult { exit_code: 1, stdout, stderr }
   )
 }
 
 test "-q says nothing of read-only or reserved bits, an empty FIFO or unread zeros" with scenarios {
   trace = "write ID 1\nwrite CSR 0xf001\nread RX\nread RX 1 = 0x43\nread RX = 0\nset EVENTS 1\nread EVENTS 1\nread CTRL+1 1\n"
-  with_tool(() => expect run_gapped("dev.map driver.trace -q", trace) == CommandResult {})
+  with_tool(
+    () => expect run_with_map(lossy_map, "dev.map driver.trace -q", trace) == CommandResult {}
+  )
 }
 
 test "-q -i prints unmapped accesses from the trace and from standard input" with scenarios {
@@ -830,7 +833,8 @@ test "-q -i prints unmapped accesses from the trace and from standard input" wit
     """
 
   with_tool(
-    () => expect run_gapped("dev.map driver.trace -q -i", trace, input) == CommandResult { stdout }
+    () => expect run_with_map(lossy_map, "dev.map driver.trace -q -i", trace, input)
+      == CommandResult { stdout }
   )
 }
 
@@ -963,8 +967,11 @@ test "a trace and the usual prompt take a longer line" with scenarios {
     """
 
   with_tool(() => {
-    expect run_gapped("dev.map driver.trace -q", "{line}\nread CTRL = 0x1122\nread RX+1 1\n")
-      == CommandResult { stdout }
+    expect run_with_map(
+      lossy_map,
+      "dev.map driver.trace -q",
+      "{line}\nread CTRL = 0x1122\nread RX+1 1\n",
+    ) == CommandResult { stdout }
     press(
       start_prompt("uart.map"),
       "\u{1b}[200~{line}\u{1b}[201~\r",
@@ -985,7 +992,8 @@ test "an error escapes a color code in a command" with scenarios {
 
   stderr = "mmio: standard input:4: '\\x1b[8mread' isn't a command: try help\n"
   with_tool(() => {
-    expect run_gapped("dev.map -q", input: input) == CommandResult { exit_code: 2, stdout, stderr }
+    expect run_with_map(lossy_map, "dev.map -q", input: input)
+      == CommandResult { exit_code: 2, stdout, stderr }
     press(start_prompt("TERM=dumb uart.map"), "\u{1b}[8mread 1\r", `'\x1b[8mread' isn't a command`)
   })
 }
@@ -994,7 +1002,7 @@ test "an error escapes a color code in a map" with scenarios {
   stderr =
     "mmio: dev.map:2: '\\x1b[31mID' isn't a name: use a letter, then letters, digits, _ or .\n"
   with_tool(
-    () => expect run_with_map("CTRL 0 4 rw\n\u{1b}[31mID 4 1 ro\n", "show\n")
+    () => expect run_with_map("CTRL 0 4 rw\n\u{1b}[31mID 4 1 ro\n", input: "show\n")
       == CommandResult { exit_code: 2, stderr }
   )
 }
