@@ -1,3 +1,5 @@
+import ./value { number }
+
 fn span(start: Offset, size: Offset) -> Span { Span { start, end: start + size } }
 
 // Bytes 6, 7 and those from 10 on are unmapped.
@@ -37,20 +39,16 @@ test "reading a FIFO a byte at a time pops it twice" {
   expect device.states[2].queue.size == 1
 }
 
-fn number(little_endian: [u8]) -> Value {
-  Value.of_bytes(little_endian.size, little_endian) else panic("a number fits its own size")
-}
-
 test "a write in the middle of a register keeps the bytes on both sides" {
   var device = sample()
-  outcome = device.write(span(1, 2), number([0xef, 0xbe]))
+  outcome = device.write(span(1, 2), number(2, [0xef, 0xbe]))
   expect outcome.steps.map(step => step.effect) == [:written(0x11223344, 0x11beef44)]
   expect device.words() == [0x11beef44, 0x8001, 0x4142]
 }
 
 test "a write fires no read side effect, and is ignored where nothing is mapped" {
   var device = sample()
-  outcome = device.write(span(3, 7), number([1, 2, 3, 4, 5, 6, 7]))
+  outcome = device.write(span(3, 7), number(7, [1, 2, 3, 4, 5, 6, 7]))
   expect outcome.steps.map(step => step.effect)
     == [:written(0x11223344, 0x01223344), :read_only_write, :unmapped_write, :read_only_write]
   expect device.words() == [0x01223344, 0x8001, 0x4142]

@@ -5,14 +5,29 @@ fn sample() -> Session {
   Session.new(register_map.parse(["CTRL 0 4 rw 0x11223344", "RX 4 2 fifo 0x4142 0x4344"]))
 }
 
+fn with_fields() -> Session {
+  Session.new(register_map.parse([
+    "S 0 2 fields 0x3185",
+    ".ON 0 rw",
+    ".PARITY 2 rc",
+    ".ERRORS 9:6 rc",
+    ".KEY 13:12 wo",
+  ]))
+}
+
 fn Session.last_line(edit self, line: Str) -> Text {
   output = @run(line)
   "{(output.lines().last() else "").trim()}"
 }
 
-fn refusal(line: Str) -> Text {
-  var session = sample()
-  _ = session.run(line) catch e { return e.message }
+// Returns why the line is refused, and expects that it changed nothing.
+fn Session.refusal(self, line: Str) -> Text {
+  var session = copy self
+  _ = session.run(line) catch e {
+    expect session.device == @device
+    return e.message
+  }
+
   "accepted"
 }
 
@@ -55,16 +70,17 @@ test "a wide read is a mismatch even if only its highest lane is wrong" {
 }
 
 test "a bad access says what's wrong" {
-  expect refusal("peek 0 4") == "'peek' isn't a command: try help"
-  expect refusal(each("read", "read 0 4 5", "read 0 4 =", "read = 1", "read RX = 1 2"))
+  expect sample().refusal("peek 0 4") == "'peek' isn't a command: try help"
+  expect sample().refusal(each("read", "read 0 4 5", "read 0 4 =", "read = 1", "read RX = 1 2"))
     == "expected read WHERE [WIDTH] [= VALUE]"
-  expect refusal(each("write", "write CTRL", "w 0 1 2 3")) == "expected write WHERE [WIDTH] VALUE"
-  expect refusal("read 4") == "an access at 4 needs a width in bytes"
-  expect refusal("write CTRL+1 5") == "an access at CTRL+1 needs a width in bytes"
-  expect refusal("read ctrl") == "no register is named 'ctrl'"
-  expect refusal("read 0 0") == "a width is at least 1 byte"
-  expect refusal("write RX 0x10000") == "0x10000 doesn't fit in 2 bytes"
-  expect refusal(each("read 0xffffffffffffffff 2", "read RX+0xffffffffffffffff 1"))
+  expect sample().refusal(each("write", "write CTRL", "w 0 1 2 3"))
+    == "expected write WHERE [WIDTH] VALUE"
+  expect sample().refusal("read 4") == "an access at 4 needs a width in bytes"
+  expect sample().refusal("write CTRL+1 5") == "an access at CTRL+1 needs a width in bytes"
+  expect sample().refusal("read ctrl") == "no register is named 'ctrl'"
+  expect sample().refusal("read 0 0") == "a width is at least 1 byte"
+  expect sample().refusal("write RX 0x10000") == "0x10000 doesn't fit in 2 bytes"
+  expect sample().refusal(each("read 0xffffffffffffffff 2", "read RX+0xffffffffffffffff 1"))
     == "that runs past the end of the 64-bit address space"
 }
 
@@ -92,13 +108,13 @@ test "set stores a whole value, whatever the register's behavior" {
 }
 
 test "the other commands say what's wrong too" {
-  expect refusal("set RX 1") == "RX is a FIFO: use push"
-  expect refusal("push CTRL 1") == "CTRL isn't a FIFO: use set"
-  expect refusal("set CTRL") == "expected set NAME VALUE"
-  expect refusal("push RX") == "expected push NAME VALUE..."
-  expect refusal("push RX 1 0x10000") == "0x10000 doesn't fit in 2 bytes"
-  expect refusal("show RX TX") == "no register is named 'TX'"
-  expect refusal("reset RX") == "expected reset"
+  expect sample().refusal("set RX 1") == "RX is a FIFO: use push"
+  expect sample().refusal("push CTRL 1") == "CTRL isn't a FIFO: use set"
+  expect sample().refusal("set CTRL") == "expected set NAME VALUE"
+  expect sample().refusal("push RX") == "expected push NAME VALUE..."
+  expect sample().refusal("push RX 1 0x10000") == "0x10000 doesn't fit in 2 bytes"
+  expect sample().refusal("show RX TX") == "no register is named 'TX'"
+  expect sample().refusal("reset RX") == "expected reset"
 }
 
 test "help lists the commands" {
@@ -115,27 +131,6 @@ test "a fields register with no fields is all reserved" {
   expect session.run("set A 0") == "0x0000-0x0001  A  fields  0x0000\n"
   expect session.run("set A 0x10") fails Mistake { message: "that sets A's reserved bits 0x0010" }
   expect register_map.parse(["A 0 2 fields 1"]) fails _
-}
-
-fn with_fields() -> Session {
-  Session.new(register_map.parse([
-    "S 0 2 fields 0x3185",
-    ".ON 0 rw",
-    ".PARITY 2 rc",
-    ".ERRORS 9:6 rc",
-    ".KEY 13:12 wo",
-  ]))
-}
-
-// Also expects that the line changed nothing.
-fn field_refusal(line: Str) -> Text {
-  var session = with_fields()
-  _ = session.run(line) catch e {
-    expect session.device == with_fields().device
-    return e.message
-  }
-
-  "accepted"
 }
 
 test "set changes one field alone, whatever its behavior, until a reset" {
@@ -159,16 +154,17 @@ test "a field is refused where only a register will do" {
     "read S.ON 2",
     "read S.ON+0 1",
   )
-  expect field_refusal(line) == "S.ON is a field: use read, set or show, with no width or offset"
-  expect field_refusal("set S.OFF 1") == "no register is named 'S.OFF'"
-  expect field_refusal(each("set S.ON+0 1", "set S.ON 1 1", "show S.ON+0", "read S.ON+0"))
+  expect with_fields().refusal(line)
+    == "S.ON is a field: use read, set or show, with no width or offset"
+  expect with_fields().refusal("set S.OFF 1") == "no register is named 'S.OFF'"
+  expect with_fields().refusal(each("set S.ON+0 1", "set S.ON 1 1", "show S.ON+0", "read S.ON+0"))
     != "accepted"
 }
 
 test "a value that's too wide for its field is refused" {
-  expect field_refusal(each("set S.ON 2", "read S.ON = 2")) == "2 doesn't fit in 1 bit"
+  expect with_fields().refusal(each("set S.ON 2", "read S.ON = 2")) == "2 doesn't fit in 1 bit"
   value = each("16", "0x1_0000_0000_0000_0000")
-  expect field_refusal(each("set S.ERRORS {value}", "read S.ERRORS = {value}"))
+  expect with_fields().refusal(each("set S.ERRORS {value}", "read S.ERRORS = {value}"))
     == "{value} doesn't fit in 4 bits"
 }
 

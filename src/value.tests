@@ -1,4 +1,4 @@
-fn number(size: Offset, little_endian: [u8]) -> Value {
+pub fn number(size: Offset, little_endian: [u8]) -> Value {
   Value.of_bytes(size, little_endian) else panic("the test's number fits")
 }
 
