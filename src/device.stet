@@ -318,6 +318,20 @@ pub proof fn reads_as_its_word(device: Device, index: Size, value: Value, word: 
   same_bytes_are_equal(word, readable)
 }
 
+// A read of just one register's bytes touches nothing unmapped, and leaves no bit unread.
+pub proof fn whole_read_never_strays(device: Device, index: Size) {
+  require index < device.states.size
+
+  spec register = device.layout.registers[index]
+
+  claim not device.touches_unmapped(register.span) and not device.loses_bits(register.span)
+
+  prove register.fits(device.states[index].destroyed_by_read())
+  prove every i in 0..device.states.size {
+    i == index or not device.layout.registers[i].span.touches(register.span)
+  }
+}
+
 // A register's side effect fired once if the read touched it, and otherwise it was left alone.
 pub spec fn is_after_read(before: Device, after: Device, access: Span) -> Bool {
   identical(after.layout, before.layout) and every i in 0..after.states.size {

@@ -78,23 +78,22 @@ fn replay_line(edit session: Session, line: Str, file: Str, line_number: Int, is
   // front.
   claim Session.run.calls.size == 1 and Stdout.write.calls.size <= 1
   claim before Session.run(_, text, quiet) { text == line and quiet == is_quiet }
-  claim after Session.run(_, _, _) returned output {
+  claim after Session.run(_, _, _) returned reply {
     if is_quiet and (old session).must_report(line) {
-      Stdout.write(with_origin(file, line_number, output)) called
+      Stdout.write(with_origin(file, line_number, reply.text)) called
     } else {
-      Stdout.write(output) called
+      Stdout.write(reply.text) called
     }
   }
 
-  earlier_findings = session.findings
-  output = session.run(line, is_quiet) catch Mistake { message } {
+  reply = session.run(line, is_quiet) catch Mistake { message } {
     fail BadLine { file, line_number, message }
   }
 
-  if is_quiet and session.findings > earlier_findings {
-    Stdout.write(with_origin(file, line_number, output))
+  if is_quiet and reply.is_finding {
+    Stdout.write(with_origin(file, line_number, reply.text))
   } else {
-    Stdout.write(output)
+    Stdout.write(reply.text)
   }
 }
 

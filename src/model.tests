@@ -531,12 +531,12 @@ fn compare_steps(take model: Model, steps: [Step], is_quiet: Bool) {
     var turn = model.turn(step) else continue
     if is_quiet { turn = turn.quieted() }
     if turn.output is some(output) {
-      expect squeezed(session.run(turn.line, is_quiet)) == squeezed(output)
+      expect squeezed(session.run(turn.line, is_quiet).text) == squeezed(output)
     } else {
       expect session.run(turn.line, is_quiet) fails _
     }
 
-    expect squeezed(session.run("show", is_quiet)) == squeezed(model.listing())
+    expect squeezed(session.run("show", is_quiet).text) == squeezed(model.listing())
     expect session.mismatches == model.mismatches
   }
 }
@@ -579,7 +579,7 @@ test "no line makes it panic" (verb: u8, operands: List<u8>, noise: Text) {
   var session =
     Session.new(register_map.parse(["A 1 8 rw", "F 9 1 fifo 1", "S 10 8 fields", ".X 63:1 rc"]))
   for text in [line, noise, line + noise, "A {line.cut(' ').1 else noise} rw"] {
-    _ = session.run(text) catch _ { "" }
+    _ = session.run(text).text catch _ { "" }
     _ = register_map.parse([text]) catch _ { continue }
   }
 

@@ -15,7 +15,7 @@ pub table Direction | arrow: Str {
 
 // Returns a heading, a row for each piece with the fields that it changed, and the value.
 pub fn access(direction: Direction, span: Span, outcome: Outcome, device: Device) -> Text {
-  proved require every step in outcome.steps { lies_in(step.piece, span, device.layout) }
+  proved require can_show(span, outcome, device.layout)
 
   rows = outcome.steps.map(step => piece_row(direction, span, step, device.layout))
   "{direction.name} {byte_count(span.size())} at {address(span.start)}\n"
@@ -88,6 +88,10 @@ fn piece_row(direction: Direction, whole: Span, step: Step, layout: Layout) -> L
     bytes_in_place(step.word, lanes, register),
     describe(step.effect, register.lanes().end),
   ]
+}
+
+pub spec fn can_show(span: Span, outcome: Outcome, layout: Layout) -> Bool {
+  every step in outcome.steps { lies_in(step.piece, span, layout) }
 }
 
 // The piece doesn't start before the access, and is inside its register if it has one.

@@ -1,9 +1,10 @@
 // Runs commands against a device, one line at a time.
-import ./command { Command, Parser, help }
+import ./command { Command, Parser }
 import ./device {
   Device, is_after_push, is_after_read, is_after_set, is_after_set_field, is_after_write,
-  reads_as_one_number, reads_as_its_word,
+  reads_as_one_number, reads_as_its_word, whole_read_never_strays,
 }
+import ./event { Event, FieldValue, Reading }
 import ./fields { Field }
 import ./report
 import ./span { Span }
@@ -14,12 +15,15 @@ pub type Session {
   at_reset: Device,
   parser: Parser,
   pub readonly mismatches: Int = 0,  // reads whose value wasn't the one that their line expected
-  pub readonly findings: Int = 0,  // accesses that mismatched, touched unmapped bytes or lost bits
   pub readonly has_quit: Bool = false,
 }
   claim @parser.is_for(@device) and @parser.is_for(@at_reset)
   claim every method { identical(@at_reset, old @at_reset) }
   claim every method { @mismatches >= old @mismatches }  // Not even `reset` forgets one.
+
+// The lines to print for a line of input, and whether they report a finding: an access that
+// mismatched, touched an unmapped byte or lost set bits.
+pub data Reply { text: Text = "", is_finding: Bool = false }
 
 pub fn Session.new(take device: Device) -> Session {
   claim identical(result.device, old device) and identical(result.at_reset, old device)
@@ -28,8 +32,7 @@ pub fn Session.new(take device: Device) -> Session {
   Session { parser: Parser.new(device), at_reset: device, device }
 }
 
-// Returns the lines to print. If it's quiet, only a finding, `show` and `help` have any.
-pub fn Session.run(edit self, line: Str, is_quiet: Bool = false) -> Text {
+pub fn Session.run(edit self, line: Str, is_quiet: Bool = false) -> Reply {
   spec parser = old @parser
 
   // A line does just what its command says, and is only refused if it can't be parsed.
@@ -55,7 +58,7 @@ pub fn Session.run(edit self, line: Str, is_quiet: Bool = false) -> Text {
   claim every Device.read(_, access) returned outcome {
     succeeds
       and if not is_quiet or (old self).must_report(line) {
-        result.starts_with(report.access(:read, access, outcome, @device))
+        result.text.starts_with(report.access(:read, access, outcome, @device))
       }
   }
 
@@ -71,105 +74,102 @@ pub fn Session.run(edit self, line: Str, is_quiet: Bool = false) -> Text {
   claim every Device.write(_, access, _) returned outcome {
     succeeds
       and if not is_quiet or (old self).must_report(line) {
-        result == report.access(:write, access, outcome, @device)
+        result.text == report.access(:write, access, outcome, @device)
       }
   }
 
   claim counts_mismatches(old self, self)
+  claim if succeeds { result.is_finding == (old self).must_report(line) }
 
   // A line prints what its command does, and a mismatch is never silent.
-  claim if parser.parse(line) returns some(_) { Session.apply called }
-  claim before Session.apply(_, command, quiet) {
+  claim if parser.parse(line) returns some(_) { Session.answer called }
+  claim before Session.answer(_, command, quiet) {
     parser.parse(line) returns some(parsed) and identical(command, parsed) and quiet == is_quiet
   }
 
-  claim every Session.apply(_, _, _) returned output { succeeds and result == output }
-  claim if @mismatches > old @mismatches { succeeds and result.size > 0 }
+  claim every Session.answer(_, _, _) returned reply { succeeds and result == reply }
+  claim if @mismatches > old @mismatches { succeeds and result.text.size > 0 }
 
-  command = @parser.parse(line) else return ""
-  @apply(command, is_quiet)
+  command = @parser.parse(line) else return Reply {}
+  @answer(command, is_quiet)
 }
 
-fn Session.apply(edit self, command: Command, is_quiet: Bool) -> Text {
+// This alone decides what a quiet line prints: a finding, or what `show` or `help` asks for.
+fn Session.answer(edit self, take command: Command, is_quiet: Bool) -> Reply {
   proved require command.suits(@device)
-  claim if command is :show(_) | :help { identical(self, old self) }
-  claim is_after(command, old self, self)
 
-  match command {
-    :read(span, expected) => @read(span, expected, is_quiet)
-    :read_field(register, field, expected) => @read_field(register, field, expected, is_quiet)
-    :write(span, value) => {
-      outcome = @device.write(span, value)
-      went_astray = outcome.went_astray()
-      if went_astray { @findings += 1 }
-      if is_quiet and not went_astray { "" } else { report.access(:write, span, outcome, @device) }
-    }
+  event = @apply(command)
+  is_finding = event.is_finding()
+  is_asked_for = event is :show(_) | :help
+  if is_quiet and not is_finding and not is_asked_for { return Reply {} }
+  Reply { text: event.text(@device), is_finding }
+}
+
+fn Session.apply(edit self, take command: Command) -> Event {
+  proved require command.suits(@device)
+  claim if old command is :show(_) | :help { identical(self, old self) }
+  claim is_after(old command, old self, self)
+  claim result.is_finding() == is_finding(old command, old @device)
+  claim result.suits(@device)
+
+  event: Event = match take command {
+    :read(span, expected) => :read(@read(span, expected))
+    :read_field(register, field, expected) => :read(@read_field(register, field, expected))
+    :write(span, value) => :write(span, @device.write(span, value))
     :set(register, word) => {
       @device.set(register, word)
-      if is_quiet { "" } else { report.registers(@device, [register]) }
+      :set(register)
     }
     :set_field(register, field, value) => {
       @device.set_field(register, field, value)
-      if is_quiet { "" } else { report.registers(@device, [register]) }
+      :set(register)
     }
     :push(register, entries) => {
       @device.push_all(register, entries)
-      if is_quiet { "" } else { report.pushed(@device, register, entries.size) }
+      :push(register, entries.size)
     }
-    :show(registers) => report.registers(@device, registers)
+    :show(registers) => :show(registers)
     :reset => {
       @device = @at_reset
-      if is_quiet { "" } else { "every register is back as the map has it\n" }
+      :reset
     }
-    :help => help()
+    :help => :help
     :quit => {
       @has_quit = true
-      ""
+      :quit
     }
   }
+
+  if event.is_mismatch() { @mismatches += 1 }
+  event
 }
 
-fn Session.read(edit self, span: Span, expected: Value?, is_quiet: Bool) -> Text {
+fn Session.read(edit self, span: Span, expected: Value?) -> Reading {
   outcome = @device.read(span)
-  proof if expected is some(value) { reads_as_one_number(old @device, span, outcome.value, value) }
-  differs = expected is some(value) and not value.is_same_number(outcome.value)
-  if differs or outcome.went_astray() { @findings += 1 } else if is_quiet { return "" }
-
-  var text = report.access(:read, span, outcome, @device)
-  if differs and expected is some(value) {
-    @mismatches += 1
-    text.add("  MISMATCH: expected {value.hex()}\n")
-  }
-
-  text
+  value = expected else return Reading { span, outcome, mismatch: none }
+  proof reads_as_one_number(old @device, span, outcome.value, value)
+  mismatch = if value.is_same_number(outcome.value) { none } else { some(value.hex()) }
+  Reading { span, outcome, mismatch }
 }
 
 // Reads the field's whole register, as a driver has to.
-fn Session.read_field(
-  edit self,
-  index: Size,
-  field: Field,
-  expected: u64?,
-  is_quiet: Bool,
-) -> Text {
+fn Session.read_field(edit self, index: Size, take field: Field, expected: u64?) -> Reading {
   proved require index < @device.states.size
-  claim is_after(:read_field(index, field, expected), old self, self)
+  claim not result.outcome.went_astray()
 
+  proof whole_read_never_strays(@device, index)
   span = @device.layout.registers[index].span
   outcome = @device.read(span)
   word = outcome.value.extract(0, @device.layout.registers[index].lanes())
   proof reads_as_its_word(old @device, index, outcome.value, word)
-  differs = expected is some(value) and not field.has_value(word, value)
-  if differs { @findings += 1 } else if is_quiet { return "" }
-
-  var text = report.access(:read, span, outcome, @device)
-  text.add("  field {field.name} {report.field_hex(field.bits.value_in(word))}\n")
-  if differs and expected is some(value) {
-    @mismatches += 1
-    text.add("  MISMATCH: expected {report.field_hex(value)}\n")
+  mismatch = if expected is some(value) and not field.has_value(word, value) {
+    some(report.field_hex(value))
+  } else {
+    none
   }
 
-  text
+  got = field.bits.value_in(word)
+  Reading { span, outcome, field: FieldValue { name: take field.name, value: got }, mismatch }
 }
 
 // Only here to be proved. A quiet command has the same effect as any other, and prints either all
@@ -179,8 +179,8 @@ pub fn quiet_only_drops_routine_output(session: Session, command: Command) -> Pr
   claim result
 
   var usual = copy session, quiet = copy session
-  usual_output = usual.apply(command, is_quiet: false)
-  quiet_output = quiet.apply(command, is_quiet: true)
+  usual_output = usual.answer(command, is_quiet: false).text
+  quiet_output = quiet.answer(command, is_quiet: true).text
   spec is_wanted = is_finding(command, session.device) or command is :show(_) | :help
   prove identical(quiet, usual) by { cases command }
   prove quiet_output == if is_wanted { usual_output } else { "" } by { cases command }
@@ -199,7 +199,6 @@ spec fn is_read_of(command: Command, device: Device, access: Span) -> Bool {
 // The command, and nothing else, happened to the session.
 spec fn is_after(command: Command, before: Session, after: Session) -> Bool {
   after.mismatches == before.mismatches + (if is_mismatch(command, before.device) { 1 } else { 0 })
-    and after.findings == before.findings + (if is_finding(command, before.device) { 1 } else { 0 })
     and after.has_quit == (before.has_quit or command is :quit)
     and match command {
       :read(span, _) => is_after_read(before.device, after.device, span)

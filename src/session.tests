@@ -16,7 +16,7 @@ fn with_fields() -> Session {
 }
 
 fn Session.last_line(edit self, line: Str) -> Text {
-  output = @run(line)
+  output = @run(line).text
   "{(output.lines().last() else "").trim()}"
 }
 
@@ -39,7 +39,7 @@ test "an access is placed by an address, a name, or a name and an offset" {
   expect session.last_line("write CTRL 4") == "value 0x00000004"
   expect session.last_line("w 0x3 1 0xaa") == "value 0xaa"
   expect session.last_line("read 0 7") == "value 0xff4142aa000004"
-  expect session.run(each("", " \t", "# read RX")) == ""
+  expect session.run(each("", " \t", "# read RX")).text == ""
 }
 
 test "an access can span the whole address space" {
@@ -92,19 +92,19 @@ test "a refused read pops nothing" {
 
 test "the device's side sets a register and fills a FIFO, until a reset" {
   var session = sample()
-  at_start = session.run("show")
+  at_start = session.run("show").text
   expect at_start.lines().size == 2
-  expect session.run("set CTRL 5") == "0x0000-0x0003  CTRL  rw  0x00000005\n"
-  expect session.run("push RX 1 2") == "pushed 2 to RX, 4 waiting\n"
-  expect session.run("show RX") == "0x0004-0x0005  RX  fifo  [0x4142 0x4344 0x0001 0x0002]\n"
+  expect session.run("set CTRL 5").text == "0x0000-0x0003  CTRL  rw  0x00000005\n"
+  expect session.run("push RX 1 2").text == "pushed 2 to RX, 4 waiting\n"
+  expect session.run("show RX").text == "0x0004-0x0005  RX  fifo  [0x4142 0x4344 0x0001 0x0002]\n"
   _ = session.run("reset")
-  expect session.run("show") == at_start
+  expect session.run("show").text == at_start
 }
 
 test "set stores a whole value, whatever the register's behavior" {
   behavior = each("rw", "ro", "wo", "rc", "w1c", "w1s")
   var session = Session.new(register_map.parse(["A 0 2 {behavior} 0x0ff0"]))
-  expect session.run("set A 0x3c3c") == "0x0000-0x0001  A  {behavior}  0x3c3c\n"
+  expect session.run("set A 0x3c3c").text == "0x0000-0x0001  A  {behavior}  0x3c3c\n"
 }
 
 test "the other commands say what's wrong too" {
@@ -119,16 +119,16 @@ test "the other commands say what's wrong too" {
 
 test "help lists the commands" {
   var session = sample()
-  expect session.run("help").starts_with("read WHERE [WIDTH] [= VALUE]  read as the driver")
-  expect session.run("help").contains("a field's full name")
+  expect session.run("help").text.starts_with("read WHERE [WIDTH] [= VALUE]  read as the driver")
+  expect session.run("help").text.contains("a field's full name")
 }
 
 test "a fields register with no fields is all reserved" {
   var session = Session.new(register_map.parse(["A 0 2 fields"]))
-  expect session.run("write A+1 1 0x81")
+  expect session.run("write A+1 1 0x81").text
     .contains("was 0x0000, now 0x0000, reserved 0x8100 ignored\n")
-  expect session.run("read A = 0").ends_with("lanes 0-1  0x0000\n  value 0x0000\n")
-  expect session.run("set A 0") == "0x0000-0x0001  A  fields  0x0000\n"
+  expect session.run("read A = 0").text.ends_with("lanes 0-1  0x0000\n  value 0x0000\n")
+  expect session.run("set A 0").text == "0x0000-0x0001  A  fields  0x0000\n"
   expect session.run("set A 0x10") fails Mistake { message: "that sets A's reserved bits 0x0010" }
   expect register_map.parse(["A 0 2 fields 1"]) fails _
 }
@@ -137,12 +137,12 @@ test "set changes one field alone, whatever its behavior, until a reset" {
   behavior = each("rw", "ro", "wo", "rc", "w1c", "w1s")
   map: List<Text> = ["A 0 2 fields 0xf3cf", ".LO 3:0 rw", ".MID 11:4 {behavior}", ".HI 15:12 ro"]
   var session = Session.new(register_map.parse(map))
-  at_start = session.run("show")
-  output = session.run("set A.MID 0xa5")
+  at_start = session.run("show").text
+  output = session.run("set A.MID 0xa5").text
   expect output.starts_with("0x0000-0x0001  A  fields  0xfa5f\n")
-  expect output == session.run(each("show A", "show A.LO"))
+  expect output == session.run(each("show A", "show A.LO")).text
   _ = session.run("reset")
-  expect session.run("show") == at_start
+  expect session.run("show").text == at_start
 }
 
 test "a field is refused where only a register will do" {
@@ -171,20 +171,22 @@ test "a value that's too wide for its field is refused" {
 test "reading a field is a read of its register, and then says what the driver got" {
   (name, got) = each(("S.ON", "0x1"), ("S.ERRORS", "0x6"), ("S.KEY", "0x0"))
   var whole = with_fields(), session = with_fields()
-  expect session.run("read {name} = {got}") == whole.run("read S") + "  field {name} {got}\n"
+  expect session.run("read {name} = {got}").text
+    == whole.run("read S").text + "  field {name} {got}\n"
   expect session.device == whole.device and session.mismatches == 0
 }
 
 test "a field is compared with what was read, and not with what's stored" {
   var session = with_fields()
-  expect session.run("read S.KEY = 3").ends_with("  field S.KEY 0x0\n  MISMATCH: expected 0x3\n")
+  expect session.run("read S.KEY = 3").text
+    .ends_with("  field S.KEY 0x0\n  MISMATCH: expected 0x3\n")
   expect session.mismatches == 1
 }
 
 test "a quiet line does all its work, and prints nothing" {
   var usual = sample(), quiet = sample()
   for line in ["write CTRL+1 1 7", "read RX", "r RX = 0x4344", "push RX 1", "set CTRL 5", "reset"] {
-    expect usual.run(line) != "" and quiet.run(line, is_quiet: true) == ""
+    expect usual.run(line).text != "" and quiet.run(line, is_quiet: true).text == ""
     expect quiet.device == usual.device
   }
 }
@@ -192,13 +194,13 @@ test "a quiet line does all its work, and prints nothing" {
 test "so does a quiet line that names a field" {
   line = each("read S.ON", "read S.ERRORS = 6", "set S.KEY 1")
   var usual = with_fields(), quiet = with_fields()
-  expect usual.run(line) != "" and quiet.run(line, is_quiet: true) == ""
+  expect usual.run(line).text != "" and quiet.run(line, is_quiet: true).text == ""
   expect quiet.device == usual.device and quiet.device != with_fields().device
 }
 
 test "a mismatch, show and help are printed in full, even if they're quiet" {
   line = each("read S = 1", "read S.ERRORS = 5", "show", "show S.ON", "help")
   var usual = with_fields(), quiet = with_fields()
-  expect quiet.run(line, is_quiet: true) == usual.run(line)
+  expect quiet.run(line, is_quiet: true).text == usual.run(line).text
   expect quiet.device == usual.device and quiet.mismatches == usual.mismatches
 }

@@ -105,8 +105,8 @@ fn run_entry(edit session: Session, entry: Str) {
 
   for line in lines_of(entry) {
     if session.has_quit { return }
-    output = session.run(line) catch e { return complain(e.message) }
-    Stdout.write(output)
+    reply = session.run(line) catch e { return complain(e.message) }
+    Stdout.write(reply.text)
   }
 }
 
