@@ -1,8 +1,11 @@
-// These tests run the real main on a simulated machine.
+// These tests run the real main on a simulated machine, as do those in end_to_end/.
 import system { FakeDisk, FakeEnv }
 import unix { FakeStderr }
-import extra/tui
-import server/scenarios { CommandResult, HostProcess, becomes_true, run_command, start_command }
+import server/scenarios { CommandResult, becomes_true, run_command, start_command }
+import ./end_to_end/helpers {
+  LineEnd, Tail, csr_map, joined, lossy_map, narrow_fifo_map, press, read_of_rx, run_with_map,
+  screen, start_prompt,
+}
 
 const uart_map: [u8] = embed "../examples/uart.map"
 const driver_trace: [u8] = embed "../examples/driver.trace"
@@ -10,16 +13,10 @@ const dma_map: [u8] = embed "../examples/dma.map"
 const wiped_flag_trace: [u8] = embed "../examples/wiped_flag.trace"
 const missed_event_trace: [u8] = embed "../examples/missed_event.trace"
 
-const read_of_rx = """
-  read 2 bytes at 0x0008
-    0x0008-0x0009  RX  bytes 0-1  ->  lanes 0-1  0x4142  popped, 2 left
-    value 0x4142
-
-  """
-
-fn with_tool(scene: fn()) {
+// The machine starts with the examples uart.map and driver.trace.
+pub fn with_tool(settings: [Str] = ["HOME=/home/ann"], scene: fn()) {
   files = [("uart.map", uart_map), ("driver.trace", driver_trace)]
-  scenarios.run(main, autostart: false, settings: ["HOME=/home/ann"], files: files, scene)
+  scenarios.run(main, autostart: false, settings: settings, files: files, scene)
 }
 
 test "the example trace replays with the values that it recorded" with scenarios {
@@ -43,25 +40,6 @@ test "a comment ends at a CR, so the lines after it still count" with scenarios 
     expect run_command("uart.map", input: "# recorded\rread RX = 1\r").exit_code == 1
     expect run_command("cr.map", input: "read 8 2") == CommandResult { stdout: read_of_rx }
   })
-}
-
-table LineEnd | bytes: Str {
-  lf          | "\n"
-  cr_lf       | "\r\n"
-  cr          | "\r"
-}
-
-// What follows a line: perhaps a comment, and then its end.
-type Tail { has_comment: Bool, end: LineEnd }
-
-fn joined(lines: [Str], tails: [Tail]) -> Text {
-  var text = ""
-  for index, line in lines {
-    tail = tails[index % tails.size]
-    text.add("{line}{if tail.has_comment { "# why" } else { " " }}{tail.end.bytes}")
-  }
-
-  text
 }
 
 test "comments and line ends never change what a run does" (tails: [Tail; 4]) with scenarios {
@@ -144,24 +122,6 @@ test "quit ends a replay" with scenarios {
     expect run_command("uart.map", input: "read RX{end}quit{end}read RX{end}")
       == CommandResult { stdout: read_of_rx }
   })
-}
-
-fn screen(tool: HostProcess) -> Text {
-  var pane = tui.Pane.new(80, 24, 0)
-  _ = pane.push(tool.terminal_output().bytes)
-  pane.frame(0).text()
-}
-
-// Types the keys, and waits for the screen to show the text.
-fn press(tool: HostProcess, keys: Str, expected: Str, patience: Duration = 1s) {
-  tool.type_text(keys)
-  expect becomes_true(patience, () => screen(tool).contains(expected))
-}
-
-fn start_prompt(arguments: Str) -> HostProcess {
-  tool = start_command(arguments, has_terminal: true)
-  press(tool, "", "mmio>")
-  tool
 }
 
 test "the prompt outlasts a mistake, and recalls earlier accesses" with scenarios {
@@ -268,27 +228,13 @@ test "history is kept under XDG_STATE_HOME if that's set" with scenarios {
 }
 
 test "with no home folder, history lasts for the run" with scenarios {
-  scenarios.run(main, autostart: false, files: [("uart.map", uart_map)], () => {
+  with_tool(settings: [], () => {
     tool = start_prompt("uart.map")
     press(tool, "read RX\r", "value 0x4142")
     press(tool, "\u{1b}[A\r", "value 0x4344")
     expect not screen(tool).contains("history")
   })
 }
-
-// Runs the tool with the map in dev.map, and the trace in driver.trace.
-fn run_with_map(
-  map: Str,
-  arguments: Str = "dev.map",
-  trace: Str = "",
-  input: Str = "",
-) -> CommandResult {
-  scenarios.write_file("dev.map", map)
-  scenarios.write_file("driver.trace", trace)
-  run_command(arguments, input: input)
-}
-
-const csr_map = "CSR 0x00 2 fields 0x10b\n  .MODE 3:1 rw\n  .DONE 8 w1c\n  .EN 0 rw\n  .BUSY 9 ro\n"
 
 test "a read of either byte clears all the rc fields" with scenarios {
   map = "STAT 0x04 2 fields 0x985\n  .READY 0 ro\n  .PARITY 2 rc\n  .ERRORS 9:6 rc\n  .IRQ 11 w1c\nRX 0x06 1 fifo 0x41 0x42\n"
@@ -510,28 +456,6 @@ test "the README's example shows the wiped flag" with scenarios {
     expect run_command("dma.map wiped_flag.trace") == CommandResult { stdout }
   })
 }
-
-// The two maps below differ only in CSR's starting value, and from 0x06 on.
-fn first_registers(csr: Str) -> Text {
-  """
-    CSR 0x00 2 fields {csr}
-      .EN 0 rw
-      .MODE 3:1 rw
-      .DONE 8 w1c
-      .ERR 9 rc
-    CTRL 0x02 2 rw 0x1122
-    EVENTS 0x04 2 rc 0x8001
-
-    """
-}
-
-// CSR.DONE starts set. RX is one byte wide, so no read of it can lose bits.
-const narrow_fifo_map: Text = first_registers(csr: "0x10b") + "RX 0x06 1 fifo 0x41 0x42\n"
-
-// CSR.ERR starts set and RX is two bytes wide, so a read of one byte of either can lose bits. An
-// unmapped byte at 0x08 comes before a read-only register.
-const lossy_map: Text =
-  first_registers(csr: "0x20b") + "RX 0x06 2 fifo 0x4142 0x43\nID 0x09 1 ro 0x5a\n"
 
 test "-q prints nothing for a trace that goes as expected" with scenarios {
   trace = "write CTRL+1 1 0xab\nread CTRL = 0xab22\nread EVENTS\npush RX 0x43\nset CSR.MODE 2\nread CSR.MODE = 2\nreset\nr RX = 0x41\n"
