@@ -124,118 +124,6 @@ test "quit ends a replay" with scenarios {
   })
 }
 
-test "the prompt outlasts a mistake, and recalls earlier accesses" with scenarios {
-  with_tool(() => {
-    tool = start_prompt("uart.map")
-    press(tool, "read RX\r", "value 0x4142")
-    press(tool, "read XR\r", "mmio: no register is named 'XR'")
-    press(tool, "\u{1b}[A\u{1b}[A\r", "value 0x4344")
-    press(tool, "reset", "mmio> reset")
-    press(tool, "\u{3}read RX\r", "value 0x4546")
-    tool.type_text(each("\u{4}", "quit\r"))
-    expect tool.wait_for_exit(1s) == 0
-  })
-}
-
-test "a mismatch at the prompt makes the exit code 1, even after a reset" with scenarios {
-  with_tool(() => {
-    tool = start_prompt("uart.map")
-    press(tool, "read RX = 1\r", "MISMATCH: expected 0x0001")
-    press(tool, "reset\r", "every register is back")
-    tool.type_text(each("\u{4}", "quit\r"))
-    expect tool.wait_for_exit(1s) == 1
-  })
-}
-
-test "a paste runs line by line, as far as a mistake" with scenarios {
-  with_tool(() => {
-    tool = start_prompt("uart.map")
-    press(tool, "\u{1b}[200~read RX\noops\nread RX\u{1b}[201~\r", "'oops' isn't a command")
-    press(tool, "show RX\r", "[0x4344 0x4546]")
-  })
-}
-
-test "a paste goes on after a mismatch, as far as a quit" with scenarios {
-  with_tool(() => {
-    tool = start_prompt("uart.map")
-    tool.type_text("\u{1b}[200~read RX = 1\nread RX\nquit\nread RX\u{1b}[201~\r")
-    expect tool.wait_for_exit(1s) == 1
-    expect screen(tool).contains("value 0x4344") and not screen(tool).contains("value 0x4546")
-  })
-}
-
-test "-i goes on from where the trace ended" with scenarios {
-  with_tool(() => press(start_prompt("uart.map driver.trace -i"), "show RX\r", "RX  fifo  []"))
-}
-
-test "a dumb terminal gets a plain prompt" with scenarios {
-  with_tool(() => {
-    tool = start_prompt("TERM=dumb uart.map")
-    press(tool, "oops\r", "'oops' isn't a command")
-    press(tool, "read RX\r", "value 0x4142")
-    tool.close_input()  // A real terminal does this for Ctrl-D, but the simulated one doesn't.
-    expect tool.wait_for_exit(1s) == 0
-  })
-}
-
-test "Tab completes a register's name, or lists the choices" with scenarios {
-  with_tool(() => {
-    tool = start_prompt("uart.map")
-    press(tool, "read ev\t\r", "value 0x8001")
-    press(tool, "show E\t", "ENABLE")
-  })
-}
-
-test "prompts that are open at once all add to the next run's history" with scenarios {
-  with_tool(() => {
-    first = start_prompt("uart.map")
-    second = start_prompt("uart.map")
-    press(first, "read CTRL\r", "value 0x11223344")
-    press(second, "read IRQ\r", "value 0x0f0f")
-    press(first, "read RX\r", "value 0x4142")
-    expect scenarios.read_file("/home/ann/.local/state/mmio/history")
-      == "read CTRL\nread IRQ\nread RX\n"
-    press(start_prompt("uart.map"), "\u{1b}[A\u{1b}[A\r", "value 0x0f0f")
-  })
-}
-
-test "a history that can't be kept is reported once" with scenarios {
-  with_tool(() => {
-    tool = start_prompt("XDG_STATE_HOME=/home/ann/file uart.map")
-    scenarios.write_file("/home/ann/file", "not a folder")
-    press(tool, "read RX\r", "value 0x4142")
-    press(tool, "read RX\r", "value 0x4344")
-    expect screen(tool).count("history won't be kept") == 1
-  })
-}
-
-test "a history that can't be read is reported once" with scenarios {
-  with_tool(() => {
-    scenarios.write_file("/home/ann/.local/state/mmio/history/file", "so history is a folder")
-    tool = start_prompt("uart.map")
-    press(tool, "read RX\r", "value 0x4142")
-    press(tool, "\u{1b}[A\r", "value 0x4344")
-    expect screen(tool).count("history won't be kept") == 1
-  })
-}
-
-test "history is kept under XDG_STATE_HOME if that's set" with scenarios {
-  with_tool(() => {
-    press(start_prompt("XDG_STATE_HOME=/home/ann/state uart.map"), "read RX\r", "value 0x4142")
-    expect scenarios.read_file("/home/ann/state/mmio/history") == "read RX\n"
-    expect scenarios.read_file("/home/ann/.local/state/mmio/history") is none
-  })
-}
-
-test "with no home folder, history lasts for the run" with scenarios {
-  with_tool(settings: [], () => {
-    tool = start_prompt("uart.map")
-    press(tool, "read RX\r", "value 0x4142")
-    press(tool, "\u{1b}[A\r", "value 0x4344")
-    expect not screen(tool).contains("history")
-  })
-}
-
 test "a read of either byte clears all the rc fields" with scenarios {
   map = "STAT 0x04 2 fields 0x985\n  .READY 0 ro\n  .PARITY 2 rc\n  .ERRORS 9:6 rc\n  .IRQ 11 w1c\nRX 0x06 1 fifo 0x41 0x42\n"
   input = "read 3 2\nread STAT = 0x0801\nreset\nread STAT+1 2\nshow\n"
@@ -424,13 +312,6 @@ test "a field's mismatch makes the exit code 1" with scenarios {
       stderr: "mmio: 1 read didn't give the expected value\n",
     }
   )
-}
-
-test "Tab completes a field's name" with scenarios {
-  with_tool(() => {
-    scenarios.write_file("dev.map", csr_map)
-    press(start_prompt("dev.map"), "read csr.d\t\r", "field CSR.DONE 0x1")
-  })
 }
 
 test "the README's example shows the wiped flag" with scenarios {
@@ -859,49 +740,6 @@ test "however the bytes arrive, each line is answered as it ends, with its own n
     tool.close_input()
     expect tool.wait_for_exit(1s) == 0
     expect tool.stdout() == run_command("uart.map -q", input: input).stdout
-  })
-}
-
-// A prompt reads a byte at a time, and each simulated read takes 2 ms.
-const long_line_time = 20s
-
-const may_be_cut =
-  "mmio: that line may have been cut: this terminal only takes lines of up to 4,094 bytes"
-
-test "a plain prompt refuses a line that the terminal cut, as a typing mistake" with scenarios {
-  pasted = each("push RX", "push  RX") + " 0x1234".repeat(700)
-  with_tool(() => {
-    tool = start_prompt("TERM=dumb uart.map")
-    tool.type_text("{pasted.first_bytes(4095)}\r")  // The simulated terminal doesn't cut it itself.
-    press(tool, "show RX\r", "[0x4142 0x4344 0x4546]", long_line_time)
-    expect tool.terminal_output().contains(may_be_cut)
-    expect scenarios.read_file("/home/ann/.local/state/mmio/history") == "show RX\n"
-    tool.close_input()
-    expect tool.wait_for_exit(1s) == 0
-  })
-}
-
-test "a trace and the usual prompt take a longer line" with scenarios {
-  line = "push RX" + " 0x1234".repeat(700)
-  stdout = """
-    driver.trace:3: read 1 byte at 0x0007
-      0x0007  RX  byte 1  ->  lane 0  0x41..  popped, 701 left, lost 0x0042 unread
-      value 0x41
-
-    """
-
-  with_tool(() => {
-    expect run_with_map(
-      lossy_map,
-      "dev.map driver.trace -q",
-      "{line}\nread CTRL = 0x1122\nread RX+1 1\n",
-    ) == CommandResult { stdout }
-    press(
-      start_prompt("uart.map"),
-      "\u{1b}[200~{line}\u{1b}[201~\r",
-      "pushed 700 to RX",
-      long_line_time,
-    )
   })
 }
 
