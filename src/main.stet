@@ -8,10 +8,11 @@ import screen_io
 import system
 import terminal
 import ./device { Device }
+import ./lines { lines_of, without_byte_order_mark }
 import ./register_map
 import ./session { Session, a_comparison_failed, counts_mismatches }
 import ./shell { complain }
-import ./syntax { Mistake, lines_of }
+import ./syntax { Mistake }
 import ./trace { Trace, TraceGrew }
 
 // Only a command reaches the registers, so completion or a report can't fire a side effect.
@@ -44,10 +45,11 @@ type BadLine { file: Text, line_number: Int, message: Text }
 fn load(path: Path) -> Session {
   claim if succeeds { result.mismatches == 0 }
 
-  var reader = io.reader(path), lines = List<Text>()
-  while reader.read_line() is some(bytes) { lines.append(lines_of(bytes.utf8_lossy())) }
+  reader = io.reader(path)
+  file = copy reader.name
+  lines = lines_of(without_byte_order_mark(reader.read_all().utf8_lossy()))
   device = register_map.parse(lines) catch e {
-    fail BadLine { file: reader.name, line_number: e.line_number, message: e.message }
+    fail BadLine { file, line_number: e.line_number, message: e.message }
   }
 
   Session.new(device)

@@ -6,8 +6,9 @@ import extra/prompt
 import ./completion { complete }
 import ./device { Device }
 import ./history
+import ./lines { lines_of, without_byte_order_mark, without_line_end }
 import ./session { Session, counts_mismatches }
-import ./syntax { Mistake, lines_of }
+import ./syntax { Mistake }
 
 const label = "mmio> "
 
@@ -65,19 +66,19 @@ fn read_entry(edit input: prompt.Input, device: Device) -> prompt.LineResult {
   }
 }
 
-// For a terminal that can't edit a line, as when TERM is "dumb".
+// For a terminal that can't edit a line, as when TERM is "dumb". Its limit is on all that comes
+// before an LF, so that's one entry, even if it has CRs that `run_entry` will split it at.
 fn read_plain_line() -> prompt.LineResult {
   Stdout.write(label)
   bytes = read_raw_line()
   if bytes.is_empty() { return :eof }
-  without_lf = bytes.strip_suffix("\n") else bytes
-  line = without_lf.strip_suffix("\r") else without_lf
+  line = without_line_end(bytes)
   if line.size > max_plain_line_bytes {
     limit = "this terminal only takes lines of up to {max_plain_line_bytes.with_commas()} bytes"
     fail Mistake { message: "that line may have been cut: {limit}" }
   }
 
-  :text(line.utf8_lossy().trim_prefix("\u{feff}"))
+  :text(without_byte_order_mark(line.utf8_lossy()))
 }
 
 // Returns the bytes as far as an LF or the end of the input. `io.read_stdin_line` would drop a

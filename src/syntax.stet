@@ -1,4 +1,4 @@
-// The lines, words and numbers that register maps and commands are both written in.
+// The words and numbers that register maps and commands are both written in.
 import big { Nat }
 import ./bits { Bit, Bits }
 import ./fields { Field }
@@ -8,11 +8,6 @@ import ./value { Value }
 
 // Why a line was refused, in words for the user.
 pub data Mistake { message: Text }
-
-// A line ends with LF, CR LF or CR. A Reader only knows the first two.
-pub fn lines_of(text: Str) -> List<Text> {
-  text.replace("\r\n", "\n").replace("\r", "\n").split('\n').map(line => "{line}")
-}
 
 // Returns a line's words, without its comment.
 pub fn words_of(line: Str) -> List<Str> { line.cut('#').0.words().list() }
@@ -98,7 +93,6 @@ pub fn byte_count(count: Offset) -> Text {
   if count == 1 { "1 byte" } else { "{count} bytes" }
 }
 
-expect lines_of("a\r\nb\r\rc\nd") == ["a", "b", "", "c", "d"]
 expect words_of("  read\t4 2# why") == ["read", "4", "2"]
 expect parse_offset(each("26", "026", "0x1a", "0X1A", "0b1_1010")) == 26
 expect parse_offset(each("", "0x", "_", "-1", "+1", "0x-1", "1a", "0b2", "é")) fails Mistake { .. }

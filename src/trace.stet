@@ -1,12 +1,14 @@
 // Reads a trace's lines from a file or from standard input.
 import io
+import ./lines { Splitter, without_byte_order_mark }
 
 pub data TraceGrew { name: Text }
 
 pub unique type Trace {
   reader: io.Reader,  // stops at the size that a file had at first
   file: io.File?,     // kept to see if it has grown since
-  last_byte: u8? = none,
+  splitter: Splitter = Splitter.new(),
+  is_at_start: Bool = true,
 }
 
 pub fn Trace.open(path: Path) -> Trace { Trace.of_file(io.open(path)) }
@@ -20,30 +22,24 @@ fn Trace.of_file(take file: io.File) -> Trace { Trace { reader: file.reader(), f
 
 pub fn Trace.name(self) -> Str { @reader.name }
 
-// A line ends with LF, CR LF or CR, or at the end of a trace that hasn't grown. On a pipe, the
-// byte after a CR may be a long time coming, so the next call drops it if it's an LF.
 pub fn Trace.next_line(edit self) -> Text? {
-  is_first = @last_byte is none
-  var line = List<u8>()
+  line = try @read_line()
+  if replace(edit @is_at_start, false) { without_byte_order_mark(line) } else { line }
+}
+
+// Unlike a map, a trace isn't read whole, since a piped line is answered as soon as it ends.
+fn Trace.read_line(edit self) -> Text? {
   while @reader.fill(1) > 0 {
-    byte = @reader.buffered()[0]
-    @reader.skip(1)
-    previous = replace(edit @last_byte, byte)
-    if previous == '\r' and byte == '\n' { continue }
-    if byte is '\n' | '\r' { return decode(line, is_first) }
-    line.push(byte)
+    (taken, line) = @splitter.add(@reader.buffered())
+    @reader.skip(taken)
+    if line is not none { return line }
   }
 
   // This comes first, since the old end may have cut the last line short.
   if @has_grown() { fail TraceGrew { name: @reader.name } }
-  if line.is_empty() { none } else { decode(line, is_first) }
+  @splitter.finish()
 }
 
 fn Trace.has_grown(self) -> Bool {
   @reader.size() is some(old_size) and @file is some(file) and file.size() > old_size
-}
-
-// A trace may begin with a byte-order mark.
-fn decode(line: [u8], is_first: Bool) -> Text {
-  (if is_first { line.strip_prefix("\u{feff}") else line } else { line }).utf8_lossy()
 }
