@@ -73,12 +73,9 @@ pub fn State.fire_read(edit self, lanes: Lanes) -> Effect {
   claim is_read_once(old self, self)
   claim reports_read(result, old self, lanes)
 
-  // No bit vanishes unnoticed: one that the read destroys was either read or is reported as lost.
-  claim if result is :cleared(lost) | :popped(lost, _) {
-    (((old self).peek() & lanes.mask()) | lost) == (old self).peek()
-  }
-
-  claim accounts_for(result, old @word & ~@word, (old self).peek() & lanes.mask())
+  // No bit vanishes unnoticed, from a word or from a FIFO: the bits that are reported as lost are
+  // just those that vanished without being read.
+  claim result.lost_bits() == vanished_bits(old self, self) & ~((old self).peek() & lanes.mask())
 
   // In a `fields` register, the rc fields become zero, and no other field's bit changes.
   claim every field in @fields.list {
@@ -204,14 +201,14 @@ pub proof fn astray_if_bits_are_lost(effect: Effect, before: State, lanes: Lanes
   }
 }
 
-// Each bit that was cleared is among those that were seen, or the effect reports it as lost.
-pub spec fn accounts_for(effect: Effect, cleared: u64, seen: u64) -> Bool {
-  lost = match effect {
-    :cleared(bits) | :cleared_fields(_, _, bits) => bits
-    else => 0
-  }
+// The set bits that were cleared in the word, or that were in an entry that was popped.
+pub spec fn vanished_bits(before: State, after: State) -> u64 {
+  popped = if after.queue.size < before.queue.size { before.queue[0] } else { 0 }
+  (before.word & ~after.word) | popped
+}
 
-  cleared & ~(seen | lost) == 0
+pub spec fn Effect.lost_bits(self) -> u64 {
+  if self is :cleared(lost) | :cleared_fields(_, _, lost) | :popped(lost, _) { lost } else { 0 }
 }
 
 // `rest` has the word's bytes on both sides of the lanes, and zeros in them.

@@ -172,18 +172,18 @@ pub fn Device.set_field(edit self, index: Size, field: Field, value: u64) {
   @set(index, word)
 }
 
-// Adds an entry to a FIFO from the device's side.
-pub fn Device.push(edit self, index: Size, entry: u64) {
-  require index < @states.size
-  proved require @can_push(index, [entry])
-  claim is_after_push(old self, self, index, [entry])
-
-  @states[index].queue.push_back(entry)
-}
-
+// Adds entries to a FIFO from the device's side.
 pub fn Device.push_all(edit self, index: Size, entries: [u64]) {
   proved require @can_push(index, entries)
   claim is_after_push(old self, self, index, entries)
 
   for entry in entries { @push(index, entry) }
+}
+
+fn Device.push(edit self, index: Size, entry: u64) {
+  require index < @states.size
+  proved require @can_push(index, [entry])
+  claim is_after_push(old self, self, index, [entry])
+
+  @states[index].queue.push_back(entry)
 }

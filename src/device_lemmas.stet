@@ -22,10 +22,7 @@ proof fn read_goes_astray(device: Device, access: Span, steps: [Step]) {
 
   finds_unmapped(device, access, steps)
   prove every step in steps {
-    step.effect.went_astray() == match step.piece.register {
-      some(i) => loses_bits_of(access, device.layout.registers[i], device.states[i])
-      none => true
-    }
+    step.effect.went_astray() == should_go_astray(device, access, step)
   } by {
     step_goes_astray(device, access, step)
   }
@@ -40,10 +37,7 @@ proof fn read_goes_astray(device: Device, access: Span, steps: [Step]) {
 proof fn step_goes_astray(device: Device, access: Span, step: Step) {
   require device.layout.is_piece_of(access, step.piece)
   require is_read_report(step, device.layout, device.states)
-  claim step.effect.went_astray() == match step.piece.register {
-    some(i) => loses_bits_of(access, device.layout.registers[i], device.states[i])
-    none => true
-  }
+  claim step.effect.went_astray() == should_go_astray(device, access, step)
 
   if step.piece.register is some(i) {
     register = device.layout.registers[i]
@@ -52,6 +46,13 @@ proof fn step_goes_astray(device: Device, access: Span, step: Step) {
       astray_if_bits_are_lost(step.effect, device.states[i], lanes)
     }
   }
+}
+
+// The step of a read is unmapped, or its register loses bits.
+spec fn should_go_astray(device: Device, access: Span, step: Step) -> Bool {
+  index = step.piece.register else return true
+  index < device.states.size
+    and loses_bits_of(access, device.layout.registers[index], device.states[index])
 }
 
 // For a session's claims, on when a read is a mismatch or a finding.

@@ -13,7 +13,6 @@ pub data Span { start: Offset, end: Offset } where start < end
 pub fn Span.at(start: Offset, size: Offset) -> Span? {
   claim (result is not none) == (size > 0 and start + size <= address_space)
   claim if result is some(span) { span.start == start and span.size() == size }
-  claim if result is some(span) { span.end == start + size }
 
   if size == 0 or start + size > address_space { return none }
   Span { start, end: start + size }
