@@ -4,11 +4,10 @@ import ./behavior { State, is_same_kind }
 import ./device { Device }
 import ./fields { Field }
 import ./layout { Register }
-import ./register_map { starts_like_name }
 import ./span { Offset, Span }
 import ./syntax {
   Mistake, parse_field_value, parse_offset, parse_value, parse_word, past_the_end, refuse_reserved,
-  span_at, words_of,
+  span_at, starts_like_name, words_of,
 }
 import ./value { Value }
 

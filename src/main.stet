@@ -8,10 +8,11 @@ import screen_io
 import system
 import terminal
 import ./device { Device }
+import ./errors { complain }
 import ./lines { lines_of, without_byte_order_mark }
 import ./register_map
 import ./session { Session, a_comparison_failed, counts_mismatches }
-import ./shell { complain }
+import ./shell
 import ./syntax { Mistake }
 import ./trace { Trace, TraceGrew }
 

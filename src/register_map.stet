@@ -5,7 +5,7 @@ import ./device { Device, has_room_for }
 import ./fields { Field, FieldBehavior }
 import ./layout { Register, max_register_bytes }
 import ./syntax {
-  Mistake, parse_bits, parse_offset, parse_word, refuse_reserved, span_at, words_of,
+  Mistake, check_name, parse_bits, parse_offset, parse_word, refuse_reserved, span_at, words_of,
 }
 
 pub data MapMistake { line_number: Int, message: Text }
@@ -130,17 +130,4 @@ fn starting_state(behavior_name: Str, values: [u64]) -> State {
   }
 
   State { behavior, word: values.first() else 0 }
-}
-
-// A command tells a name from an address by its first character.
-pub fn starts_like_name(word: Str) -> Bool { word.get(0) is some(first) and first.is_letter() }
-
-fn check_name(word: Str) {
-  if not is_name(word) {
-    fail Mistake { message: "'{word}' isn't a name: use a letter, then letters, digits, _ or ." }
-  }
-}
-
-fn is_name(word: Str) -> Bool {
-  starts_like_name(word) and word.bytes.all(c => c.is_letter() or c.is_digit() or c is '_' | '.')
 }

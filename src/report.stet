@@ -5,8 +5,7 @@ import ./device { Device, Outcome, Step, lanes_within }
 import ./fields { Field }
 import ./lanes { LaneCount, Lanes, byte_at }
 import ./layout { Layout, Piece, Register }
-import ./span { Offset, Span, address_space }
-import ./syntax { byte_count }
+import ./span { Offset, Span, address_space, byte_count }
 
 pub table Direction | arrow: Str {
   read              | "->"

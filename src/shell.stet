@@ -5,6 +5,7 @@ import terminal
 import extra/prompt
 import ./completion { complete }
 import ./device { Device }
+import ./errors { complain }
 import ./history
 import ./lines { lines_of, without_byte_order_mark, without_line_end }
 import ./session { Session, counts_mismatches }
@@ -109,12 +110,4 @@ fn run_entry(edit session: Session, entry: Str) {
     reply = session.run(line) catch e { return complain(e.message) }
     Stdout.write(reply.text)
   }
-}
-
-pub fn complain(message: Str) {
-  // The message should follow the output that led to it. If that's lost, main says so at the end.
-  _ = Stdout.flush()
-
-  // `print_error` escapes other control characters like this, but it keeps color codes.
-  io.print_error("mmio: {message}".replace("\u{1b}", `\x1b`))
 }

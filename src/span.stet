@@ -6,6 +6,10 @@ pub const address_space: i128 = 1 << 64
 // An address, a count of bytes, or the position of a byte within an access.
 pub type Offset = i128 where 0 <= it <= address_space
 
+pub fn byte_count(count: Offset) -> Text {
+  if count == 1 { "1 byte" } else { "{count} bytes" }
+}
+
 // The bytes from `start` up to, but not including, `end`.
 pub data Span { start: Offset, end: Offset } where start < end
 

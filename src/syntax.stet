@@ -1,9 +1,9 @@
-// The words and numbers that register maps and commands are both written in.
+// The words, names and numbers that register maps and commands are both written in.
 import big { Nat }
 import ./bits { Bit, Bits }
 import ./fields { Field }
 import ./layout { Register }
-import ./span { Offset, Span }
+import ./span { Offset, Span, byte_count }
 import ./value { Value }
 
 // Why a line was refused, in words for the user.
@@ -11,6 +11,19 @@ pub data Mistake { message: Text }
 
 // Returns a line's words, without its comment.
 pub fn words_of(line: Str) -> List<Str> { line.cut('#').0.words().list() }
+
+// A command tells a name from an address by its first character.
+pub fn starts_like_name(word: Str) -> Bool { word.get(0) is some(first) and first.is_letter() }
+
+pub fn check_name(word: Str) {
+  if not is_name(word) {
+    fail Mistake { message: "'{word}' isn't a name: use a letter, then letters, digits, _ or ." }
+  }
+}
+
+fn is_name(word: Str) -> Bool {
+  starts_like_name(word) and word.bytes.all(c => c.is_letter() or c.is_digit() or c is '_' | '.')
+}
 
 // Reads a number of any size in decimal, 0x hexadecimal or 0b binary. Underscores are ignored.
 fn parse_number(word: Str) -> Nat {
@@ -87,10 +100,6 @@ pub fn refuse_reserved(word: u64, register: Register, reserved: u64) {
   if word & reserved == 0 { return }
   bits = (word & reserved).hex(2 * register.lanes().end)
   fail Mistake { message: "that sets {register.name}'s reserved bits 0x{bits}" }
-}
-
-pub fn byte_count(count: Offset) -> Text {
-  if count == 1 { "1 byte" } else { "{count} bytes" }
 }
 
 expect words_of("  read\t4 2# why") == ["read", "4", "2"]
