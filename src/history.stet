@@ -3,23 +3,46 @@ import file_details
 import io
 import settings
 import extra/prompt
+import ./errors { complain }
 
 // The file only grows, and this many of its newest entries can be recalled.
 const recalled_entries = 10_000
+
+pub type History { has_given_up: Bool = false }
+
+pub fn History.new() -> History { History {} }
+
+// Returns the entries of earlier runs, oldest first.
+pub fn History.recall(edit self) -> List<Text> {
+  load() catch e {
+    @give_up("{e}")
+    []
+  }
+}
+
+pub fn History.remember(edit self, entry: Str) {
+  if @has_given_up { return }
+  save(entry) catch e { @give_up("{e}") }
+}
+
+// The prompt works without its history file, so trouble with that is reported just once.
+fn History.give_up(edit self, reason: Str) {
+  complain("history won't be kept: {reason}")
+  @has_given_up = true
+}
 
 // Returns none if the user has no home folder.
 fn folder() -> Path? {
   settings.path("XDG_STATE_HOME/mmio") else settings.path("HOME/.local/state/mmio")
 }
 
-// Returns the entries, oldest first.
-pub fn load() -> List<Text> {
+fn load() -> List<Text> {
   state = folder() else return []
   contents = io.read("{state}/history") catch io.Error { reason: :missing, .. } { [] }
   prompt.parse_history(contents, recalled_entries)
 }
 
-pub fn save(entry: Str) {
+fn save(entry: Str) {
   state = folder() else return
   io.make_private_folders(state)
   path: Path = "{state}/history"

@@ -6,7 +6,7 @@ import extra/prompt
 import ./completion { complete }
 import ./device { Device }
 import ./errors { complain }
-import ./history
+import ./history { History }
 import ./lines { lines_of, without_byte_order_mark, without_line_end }
 import ./session { Session, counts_mismatches }
 import ./syntax { Mistake }
@@ -23,15 +23,8 @@ pub fn interact(edit session: Session) {
 
   Console.print("Type help for the commands. Tab completes a register's name.")
 
-  // The prompt works without its history file, so trouble with that is reported just once.
-  var is_saving = true
-  entries = history.load() catch e {
-    complain("history won't be kept: {e}")
-    is_saving = false
-    []
-  }
-
-  var input = prompt.Input.new(label, entries)
+  var history = History.new()
+  var input = prompt.Input.new(label, history.recall())
   while not session.has_quit {
     typed = read_entry(edit input, session.device) catch Mistake { message } {
       complain(message)
@@ -40,23 +33,13 @@ pub fn interact(edit session: Session) {
 
     match typed {
       :text(entry) => {
-        if is_saving { is_saving = remember(entry) }
+        history.remember(entry)
         run_entry(edit session, entry)
       }
       :interrupted => {}
       :eof => break
     }
   }
-}
-
-// Returns false if the entry couldn't be saved.
-fn remember(entry: Str) -> Bool {
-  history.save(entry) catch e {
-    complain("history won't be kept: {e}")
-    return false
-  }
-
-  true
 }
 
 fn read_entry(edit input: prompt.Input, device: Device) -> prompt.LineResult {
