@@ -2,7 +2,7 @@
 import ./fields { Fields }
 import ./lanes { Lane, Lanes, same_bytes_are_equal }
 
-// A case's name is its word in a register map.
+// A case's name is its token in a register map.
 pub type Behavior =
   | rw      // read-write
   | ro      // read-only

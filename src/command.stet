@@ -7,7 +7,7 @@ import ./layout { Register }
 import ./span { Offset, Span }
 import ./syntax {
   Mistake, parse_field_value, parse_offset, parse_value, parse_word, past_the_end, refuse_reserved,
-  span_at, starts_like_name, words_of,
+  span_at, starts_like_name, tokens_of,
 }
 import ./value { Value }
 
@@ -24,7 +24,7 @@ pub type Command =
   | help
   | quit
 
-// A case's name is the word that begins its command.
+// A case's name is the token that begins its command.
 pub table Verb | operands: Str             | purpose: Str {
   read         | "WHERE [WIDTH] [= VALUE]" | "read as the driver, and compare with VALUE (or r)"
   write        | "WHERE [WIDTH] VALUE"     | "write as the driver (or w)"
@@ -36,11 +36,11 @@ pub table Verb | operands: Str             | purpose: Str {
   quit         | ""                        | "leave (or Ctrl-D)"
 }
 
-pub fn Verb.parse(word: Str) -> Verb? {
-  match word {
+pub fn Verb.parse(token: Str) -> Verb? {
+  match token {
     "r" => :read
     "w" => :write
-    else => Verb.from_name(word)
+    else => Verb.from_name(token)
   }
 }
 
@@ -109,10 +109,10 @@ pub fn Parser.parse(self, line: Str) -> Command? {
     if succeeds and result is some(command) and @is_for(device) { command.suits(device) }
   }
 
-  words = words_of(line)
-  first = try words.first()
+  tokens = tokens_of(line)
+  first = try tokens.first()
   verb = Verb.parse(first) else fail Mistake { message: "'{first}' isn't a command: try help" }
-  command = @parse_operands(verb, words[1..])
+  command = @parse_operands(verb, tokens[1..])
     else fail Mistake { message: "expected {verb.usage()}" }
   command
 }
@@ -166,16 +166,16 @@ fn Parser.parse_operands(self, verb: Verb, operands: [Str]) -> Command? {
 
 fn Parser.parse_read(self, place: [Str], expected: Str?) -> Command? {
   if place is [name] and @fields.get(name) is some((register, field)) {
-    return :read_field(register, field, expected.map(word => parse_field_value(word, field)))
+    return :read_field(register, field, expected.map(token => parse_field_value(token, field)))
   }
 
   span = try @parse_span(place)
-  :read(span, expected.map(word => parse_value(word, span.size())))
+  :read(span, expected.map(token => parse_value(token, span.size())))
 }
 
 // Only a register's bare name can do without a width.
-fn Parser.parse_span(self, words: [Str]) -> Span? {
-  match words {
+fn Parser.parse_span(self, tokens: [Str]) -> Span? {
+  match tokens {
     [place, width] => span_at(@parse_address(place), parse_offset(width))
     [name] if starts_like_name(name) and not name.has('+') => @registers[@index_of(name)].span
     [place] => fail Mistake { message: "an access at {place} needs a width in bytes" }
@@ -184,9 +184,9 @@ fn Parser.parse_span(self, words: [Str]) -> Span? {
 }
 
 // Reads an address, NAME or NAME+OFFSET.
-fn Parser.parse_address(self, word: Str) -> Offset {
-  if not starts_like_name(word) { return parse_offset(word) }
-  (name, after_plus) = word.cut('+')
+fn Parser.parse_address(self, token: Str) -> Offset {
+  if not starts_like_name(token) { return parse_offset(token) }
+  (name, after_plus) = token.cut('+')
   start = @registers[@index_of(name)].span.start
   offset = after_plus else return start
   Offset.of(start + parse_offset(offset)) else fail past_the_end()

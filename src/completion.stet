@@ -13,17 +13,18 @@ pub fn complete(device: Device, before_cursor: Str) -> Completions {
   // An entry can have several lines, and each is a command.
   earlier = before_cursor[..start].split('\n').last() else ""
   choices = choices_after(device, earlier.words().list())
-  Completions { start, candidates: choices.filter(word => word.lower_ascii().starts_with(prefix)) }
+  candidates = choices.filter(choice => choice.lower_ascii().starts_with(prefix))
+  Completions { start, candidates }
 }
 
-fn choices_after(device: Device, words: [Str]) -> List<Text> {
-  first = words.first() else return Verb.all.map(verb => "{verb.name}")
+fn choices_after(device: Device, tokens: [Str]) -> List<Text> {
+  first = tokens.first() else return Verb.all.map(verb => "{verb.name}")
   verb = Verb.parse(first) else return []
   var names = List<Text>()
   for index, register in device.layout.registers {
     state = device.states[index]
-    if takes_name(verb, words.size, state.behavior) { names.push(register.name) }
-    if takes_field(verb, words.size) { names.append(state.fields.list.map(field => field.name)) }
+    if takes_name(verb, tokens.size, state.behavior) { names.push(register.name) }
+    if takes_field(verb, tokens.size) { names.append(state.fields.list.map(field => field.name)) }
   }
 
   names

@@ -5,7 +5,7 @@ fn offered(before_cursor: Str) -> List<Text> {
   complete(device, before_cursor).candidates
 }
 
-test "the first word of a line is a command" {
+test "the first token of a line is a command" {
   expect offered("re") == ["read", "reset"]
   expect offered("read RX\n  wr") == ["write"]
 }

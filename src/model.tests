@@ -370,7 +370,7 @@ fn Model.write(edit self, start: i128, written: [u8]) -> Text {
 type Turn { line: Text, output: Text? }
 
 // How a place is typed, and the bytes that it stands for.
-type Target { words: Text, start: i128, width: Int }
+type Target { tokens: Text, start: i128, width: Int }
 
 fn Target.is_past_the_end(self) -> Bool { @start + @width > address_count }
 
@@ -386,26 +386,26 @@ fn Model.target(self, place: Place) -> Target? {
   match place {
     :address(pick, width) => {
       start = @base + Int(pick) % @extent
-      words = if pick % 2 == 0 { "{start} {width}" } else { "{address_text(start)} {width}" }
-      Target { words, start, width }
+      tokens = if pick % 2 == 0 { "{start} {width}" } else { "{address_text(start)} {width}" }
+      Target { tokens, start, width }
     }
     :past_name(pick, offset, width) => {
       register = @registers[try @index_of(pick)]
-      Target { words: "{register.name}+{offset} {width}", start: register.start + offset, width }
+      Target { tokens: "{register.name}+{offset} {width}", start: register.start + offset, width }
     }
     :at_name(pick, width) => {
       register = @registers[try @index_of(pick)]
-      Target { words: "{register.name} {width}", start: register.start, width }
+      Target { tokens: "{register.name} {width}", start: register.start, width }
     }
     :bare_name(pick) => {
       register = @registers[try @index_of(pick)]
-      Target { words: register.name, start: register.start, width: register.width }
+      Target { tokens: register.name, start: register.start, width: register.width }
     }
   }
 }
 
 fn Model.read_turn(edit self, target: Target, expectation: Expectation?) -> Turn {
-  line = "read {target.words}"
+  line = "read {target.tokens}"
   if target.is_past_the_end() { return Turn { line, output: none } }
   if expectation is some(:too_wide) {
     return Turn { line: "{line} = {too_wide(target.width)}", output: none }
@@ -467,11 +467,11 @@ fn Model.turn(edit self, step: Step) -> Turn? {
       target = try @target(place)
       bytes = written.bytes(target.width)
       output = if target.is_past_the_end() { none } else { some(@write(target.start, bytes)) }
-      Turn { line: "write {target.words} {hex(bytes)}", output }
+      Turn { line: "write {target.tokens} {hex(bytes)}", output }
     }
     :write_too_wide(place) => {
       target = try @target(place)
-      Turn { line: "write {target.words} {too_wide(target.width)}", output: none }
+      Turn { line: "write {target.tokens} {too_wide(target.width)}", output: none }
     }
     :set(pick, word) => {
       edit register = @registers[try @index_of(pick)]

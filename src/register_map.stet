@@ -5,7 +5,7 @@ import ./device { Device, has_room_for }
 import ./fields { Field, FieldBehavior }
 import ./layout { Register, max_register_bytes }
 import ./syntax {
-  Mistake, check_name, parse_bits, parse_offset, parse_word, refuse_reserved, span_at, words_of,
+  Mistake, check_name, parse_bits, parse_offset, parse_word, refuse_reserved, span_at, tokens_of,
 }
 
 pub data MapMistake { line_number: Int, message: Text }
@@ -18,9 +18,9 @@ pub fn parse(lines: [Text]) -> Device {
   var entries = List<Entry>(), line_of_name = Map<Text, Int>()
   for index, line in lines {
     line_number = index + 1
-    words = words_of(line)
-    if words.is_empty() { continue }
-    add_line(edit entries, edit line_of_name, words, line_number) catch e {
+    tokens = tokens_of(line)
+    if tokens.is_empty() { continue }
+    add_line(edit entries, edit line_of_name, tokens, line_number) catch e {
       fail MapMistake { line_number, message: e.message }
     }
   }
@@ -44,11 +44,11 @@ pub fn parse(lines: [Text]) -> Device {
 fn add_line(
   edit entries: List<Entry>,
   edit line_of_name: Map<Text, Int>,
-  words: [Str],
+  tokens: [Str],
   line_number: Int,
 ) {
-  if not (words.first() is some(first) and first.starts_with(".")) {
-    (register, state) = parse_register(words)
+  if not (tokens.first() is some(first) and first.starts_with(".")) {
+    (register, state) = parse_register(tokens)
     define(edit line_of_name, register.name, line_number)
     entries.push(Entry { line_number, register, state })
     return
@@ -59,7 +59,7 @@ fn add_line(
     fail Mistake { message: "{owner.register.name} can't have a field: its behavior isn't fields" }
   }
 
-  field = parse_field(words, owner.register)
+  field = parse_field(tokens, owner.register)
   define(edit line_of_name, field.name, line_number)
   if owner.state.fields.add(field) is some(other) {
     fail Mistake { message: "{field.name} shares a bit with {other.name}" }
@@ -81,10 +81,10 @@ fn overlap(entry: Entry, other: Entry) -> MapMistake {
   }
 }
 
-fn parse_register(words: [Str]) -> (Register, State) {
+fn parse_register(tokens: [Str]) -> (Register, State) {
   claim if succeeds { has_room_for(result.0, result.1) }
 
-  [name, offset, width, behavior, ..] = words
+  [name, offset, width, behavior, ..] = tokens
     else fail Mistake { message: "expected NAME OFFSET WIDTH BEHAVIOR [VALUE...]" }
 
   check_name(name)
@@ -94,13 +94,13 @@ fn parse_register(words: [Str]) -> (Register, State) {
   }
 
   register = Register { name, span }
-  (register, starting_state(behavior, words[4..].map(word => parse_word(word, register))))
+  (register, starting_state(behavior, tokens[4..].map(token => parse_word(token, register))))
 }
 
-fn parse_field(words: [Str], register: Register) -> Field {
+fn parse_field(tokens: [Str], register: Register) -> Field {
   claim if succeeds { register.has_bits(result.bits) }
 
-  [dotted_name, bits, behavior] = words
+  [dotted_name, bits, behavior] = tokens
     else fail Mistake { message: "expected .NAME BITS BEHAVIOR" }
   check_name(dotted_name.trim_prefix("."))
   Field {
@@ -110,11 +110,11 @@ fn parse_field(words: [Str], register: Register) -> Field {
   }
 }
 
-fn parse_field_behavior(word: Str) -> FieldBehavior {
+fn parse_field_behavior(token: Str) -> FieldBehavior {
   known = Behavior.all.filter_map(behavior => FieldBehavior.of(behavior))
-  known.first_where(behavior => behavior.name == word) else {
+  known.first_where(behavior => behavior.name == token) else {
     names = known.map(behavior => behavior.name).join(", ")
-    fail Mistake { message: "'{word}' isn't a field's behavior: use one of {names}" }
+    fail Mistake { message: "'{token}' isn't a field's behavior: use one of {names}" }
   }
 }
 

@@ -87,10 +87,10 @@ test "a piped line that ends with CR is answered at once, and a late LF isn't a 
 }
 
 // The read is of an unmapped byte. Its comment hides any other read before the next line end.
-table Token | text: Str {
-  read      | "r 0xb 1 #é"
-  cr        | "\r"
-  lf        | "\n"
+table Fragment | text: Str {
+  read         | "r 0xb 1 #é"
+  cr           | "\r"
+  lf           | "\n"
 }
 
 type ChunkSize = Int where 1 <= it <= 12
@@ -103,11 +103,11 @@ fn ended_lines(sent: [u8]) -> List<Int> {
 
 test "however the bytes arrive, each line is answered as it ends, with its own number" (
   has_byte_order_mark: Bool,
-  tokens: [Token; 12],
+  fragments: [Fragment; 12],
   sizes: [ChunkSize; 5],
 ) with scenarios {
   mark = if has_byte_order_mark { "\u{feff}" } else { "" }
-  input = concat([mark, tokens.map(token => token.text).join("")])
+  input = concat([mark, fragments.map(fragment => fragment.text).join("")])
   with_tool(() => {
     report = run_command("uart.map", input: "r 0xb 1").stdout
     tool = start_command("uart.map -q")
