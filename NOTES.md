@@ -50,7 +50,6 @@
   also escapes a line break or a leading `{"` in the name, which a bad line's error keeps.
 
 ### Replays
-- A mismatch doesn't stop a trace. A bad line does, and makes the exit code 2 even after a mismatch.
 - `quit` in a trace ends the run, even with `-i`. If standard input isn't a terminal, `-i` replays it
   after the trace, and `-q` applies to that too.
 - Only the size of the file that was opened shows that a trace grew, so another file that takes its name

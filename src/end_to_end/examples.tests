@@ -6,6 +6,22 @@ const dma_map: [u8] = embed "../../examples/dma.map"
 const wiped_flag_trace: [u8] = embed "../../examples/wiped_flag.trace"
 const missed_event_trace: [u8] = embed "../../examples/missed_event.trace"
 
+test "the README's first example shows a read that crosses four registers" with scenarios {
+  stdout = """
+    read 6 bytes at 0x0003
+      0x0003         CTRL    byte 3     ->  lane 0     0x11......
+      0x0004-0x0005  EVENTS  bytes 0-1  ->  lanes 1-2  0x8001      cleared
+      0x0006-0x0007  IRQ     bytes 0-1  ->  lanes 3-4  0x0f0f
+      0x0008         RX      byte 0     ->  lane 5     0x..42      popped, 2 left, lost 0x4100 unread
+      value 0x420f0f800111
+
+    """
+
+  with_tool(
+    () => expect run_command("uart.map", input: "read CTRL+3 6\n") == CommandResult { stdout }
+  )
+}
+
 test "the example trace replays with the values that it recorded" with scenarios {
   with_tool(() => {
     result = run_command("uart.map driver.trace")
