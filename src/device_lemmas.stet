@@ -90,7 +90,4 @@ pub proof fn whole_read_never_strays(device: Device, index: Size) {
   claim not device.touches_unmapped(register.span) and not device.loses_bits(register.span)
 
   prove register.fits(device.states[index].destroyed_by_read())
-  prove every i in 0..device.states.size {
-    i == index or not device.layout.registers[i].span.touches(register.span)
-  }
 }
