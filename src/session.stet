@@ -152,7 +152,7 @@ fn Session.read(edit self, span: Span, expected: Value?) -> Reading {
   Reading { span, outcome, mismatch }
 }
 
-// Reads the field's whole register, as a driver has to.
+// Reads the field's whole register, as a driver has to. So no byte is unmapped, and no bit is lost.
 fn Session.read_field(edit self, index: Size, take field: Field, expected: u64?) -> Reading {
   proved require index < @device.states.size
   claim not result.outcome.went_astray()
@@ -219,7 +219,7 @@ pub spec fn Session.must_report(self, line: Str) -> Bool {
 }
 
 // It's an access that mismatches, touches an unmapped byte or loses set bits. A read of a field
-// covers just its whole register, so it can only mismatch.
+// covers just its whole register, so it can only mismatch, as `Session.read_field` claims.
 spec fn is_finding(command: Command, device: Device) -> Bool {
   is_mismatch(command, device) or match command {
     :read(span, _) => device.touches_unmapped(span) or device.loses_bits(span)
